@@ -1,5 +1,6 @@
 // A small survey that was worked out by hand, for the tests to share.
 import ./grid { Spot }
+import ./puzzle { Puzzle }
 import ./river { Bed, Cell, Measure, Pair }
 import ./survey { Survey }
 
@@ -19,4 +20,8 @@ pub fn brook_survey() -> Survey {
     limit: 4,
     clues: [[:whole(pair(1, 2)), :carries(6), :lost], [:depth(2), :boulder, :speed(3)]],
   }
+}
+
+pub fn brook_puzzle() -> Puzzle {
+  Puzzle.of(brook_survey(), brook_bed(), 2) else panic("the brook isn't a fair puzzle")
 }
