@@ -18,7 +18,7 @@ pub type Puzzle {
     if solves(bed, @survey) { bed == @answer }
   }
 
-pub fn Puzzle.of(survey: Survey, answer: Bed, max_unknowns: Int) -> Puzzle? {
+pub fn Puzzle.of(take survey: Survey, take answer: Bed, max_unknowns: Int) -> Puzzle? {
   if not survey.is_solved_by(answer) or not recovers(survey, answer, max_unknowns) { return none }
   Puzzle { survey, answer, max_unknowns }
 }
@@ -27,6 +27,6 @@ pub fn Puzzle.of(survey: Survey, answer: Bed, max_unknowns: Int) -> Puzzle? {
 pub fn Puzzle.try_clue(edit self, spot: Spot, clue: Clue) -> Bool {
   var survey = copy @survey
   survey.clues[spot.row][spot.column] = clue
-  self = Puzzle.of(survey, @answer, @max_unknowns) else return false
+  self = Puzzle.of(survey, copy @answer, @max_unknowns) else return false
   true
 }
