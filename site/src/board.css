@@ -1,0 +1,40 @@
+.board {
+  grid-area: board;
+  position: relative;
+  container-type: size;
+  overflow: hidden;
+  border-radius: var(--picture-radius);
+  background: #5b7c43;
+}
+
+canvas {
+  position: absolute;
+  inset: 0;
+  width: 100%;
+  height: 100%;
+}
+
+/* This leaves room for the posts on the left, the gauges on the right and the sign above. */
+#cells {
+  --cell: min(100cqw / (var(--columns) + 1.3), 100cqh / (var(--rows) + 0.7), 160px);
+  position: absolute;
+  left: calc(50% - var(--cell) * (var(--columns) / 2 + 0.23));
+  top: calc(50% - var(--cell) * (var(--rows) / 2 - 0.19));
+  display: grid;
+  grid-template: repeat(var(--rows), var(--cell)) / repeat(var(--columns), var(--cell));
+}
+
+#cells button {
+  width: 100%;
+  height: 100%;
+  min-width: 0;
+  min-height: 0;
+  border-radius: 8%;
+  background: none;
+  cursor: pointer;
+  touch-action: manipulation;
+}
+
+@media (hover: hover) {
+  #cells button:hover { background: #ffffff24 }
+}

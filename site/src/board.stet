@@ -1,0 +1,69 @@
+// The river from above. Canvases draw it, under a clear button for each cell, which serves the
+// pointer, the keyboard and screen readers. CSS places the buttons, and the drawing follows them.
+import browser
+import ./drawing/banks { Stream, draw_banks }
+import ./drawing/pen { Frame }
+import ./drawing/plan { draw_plan, stream_of }
+import ./frames { next_moment }
+import ./game
+import ./rules/grid { spots }
+import ./wording { cell_name, describe_cell, describe_row }
+
+pub view Board() {
+  <section
+    class="board"
+    aria-label="The river from above"
+    style.--rows={game.reach.rows}
+    style.--columns={game.reach.columns}
+  >
+    <canvas aria-hidden="true" on.mount={await paint_banks(element)}></canvas>
+    <canvas id="plan" aria-hidden="true" on.mount={await paint_plan(element)}></canvas>
+    <div id="cells">
+      for spot in spots(game.book.survey.clues) key cell_name(spot) {
+        <button
+          id="cell-{cell_name(spot)}"
+          class="plain"
+          aria-label={describe_cell(game.book, spot)}
+        ></button>
+      }
+    </div>
+    <ul id="gauges" class="sr-only">
+      for row in 0..game.reach.rows { <li>{describe_row(game.book, row)}</li> }
+    </ul>
+  </section>
+}
+
+fn measure(canvas: HTMLCanvasElement, stream: Stream) -> Frame? {
+  outer = canvas.get_bounding_client_rect()
+  cells = document.element("div#cells").get_bounding_client_rect()
+  if cells.width <= 0.0 { return none }
+  Frame {
+    width: outer.width,
+    height: outer.height,
+    x: cells.x - outer.x,
+    y: cells.y - outer.y,
+    scale: cells.width / stream.width,
+    pixel_ratio: window.device_pixel_ratio,
+  }
+}
+
+fn paint_banks(canvas: HTMLCanvasElement) {
+  var painted: (Frame, Stream)? = none
+  loop {
+    _ = await Window.next_frame()
+    stream = stream_of(game.book.survey)
+    frame = measure(canvas, stream) else continue
+    if painted == (frame, stream) { continue }
+    draw_banks(frame.begin(canvas) else return, frame.area(), stream)
+    painted = (frame, stream)
+  }
+}
+
+fn paint_plan(canvas: HTMLCanvasElement) {
+  loop {
+    seconds = await next_moment()
+    frame = measure(canvas, stream_of(game.book.survey)) else continue
+    pen = frame.begin(canvas) else return
+    draw_plan(pen, frame.area(), game.book, seconds)
+  }
+}

@@ -1,0 +1,16 @@
+// Steps and questions that the page tests share.
+//
+// Most of them play the first survey of the Spring, whose flow is 17. Here are its scraps, and then
+// its answer.
+//
+//     carries 12   carries 2   1×3            3×4       2×1   1×3
+//     boulder      carries 9   speed 4        boulder   3×3   2×4
+//     carries 1    blank       carries 12     1×1       2×2   3×4
+import test_tabs { BrowserTab, css }
+
+pub fn cell(tab: BrowserTab, name: Str) -> Text {
+  label = tab.attribute(css("#cell-{name}"), "aria-label") else panic("the cell has no label")
+  label.strip_prefix("{name}: ") else panic("the cell's label has another name")
+}
+
+pub fn gauges(tab: BrowserTab) -> List<Text> { tab.texts(css("#gauges li")) }
