@@ -6,15 +6,34 @@
   --font-heading: "Iowan Old Style", Palatino, Georgia, "Times New Roman", serif;
   --ink: #17303a;
   --paper: #fffaf0;
+  --depth-tint: #ffe08a;
+  --speed-tint: #ffc9c2;
   --picture-radius: 14px;
 }
 
-body { background: #f3ecdb; color: var(--ink) }
+body, main { background: #f1e9d6; color: var(--ink) }
 
 main {
   display: grid;
-  grid-template: "header" auto "board" 1fr;
-  gap: 12px 16px;
+  grid-template:
+    "header header" auto
+    "board section" minmax(130px, 1fr)
+    "board sheet" auto
+    / minmax(0, 6fr) minmax(420px, 5fr);
+  gap: 12px 14px;
   height: 100dvh;
+  min-height: 610px;
+  max-width: 1700px;
+  margin-inline: auto;
   padding: 12px 16px 16px;
+}
+
+main > header { grid-area: header }
+
+.sheet {
+  grid-area: sheet;
+  padding: 8px 16px 14px;
+  border: 1px solid #ddd1b3;
+  border-radius: var(--picture-radius);
+  background: var(--paper);
 }

@@ -16,10 +16,10 @@ canvas {
 
 /* This leaves room for the posts on the left, the gauges on the right and the sign above. */
 #cells {
-  --cell: min(100cqw / (var(--columns) + 1.3), 100cqh / (var(--rows) + 0.7), 160px);
+  --cell: min(100cqw / (var(--columns) + 1.3), 100cqh / (var(--rows) + 0.8), 160px);
   position: absolute;
   left: calc(50% - var(--cell) * (var(--columns) / 2 + 0.23));
-  top: calc(50% - var(--cell) * (var(--rows) / 2 - 0.19));
+  top: calc(50% - var(--cell) * (var(--rows) / 2 - 0.11));
   display: grid;
   grid-template: repeat(var(--rows), var(--cell)) / repeat(var(--columns), var(--cell));
 }

@@ -24,6 +24,8 @@ pub view Board() {
           id="cell-{cell_name(spot)}"
           class="plain"
           aria-label={describe_cell(game.book, spot)}
+          aria-current={spot == game.selected}
+          on.click={game.select(spot)}
         ></button>
       }
     </div>
@@ -64,6 +66,6 @@ fn paint_plan(canvas: HTMLCanvasElement) {
     seconds = await next_moment()
     frame = measure(canvas, stream_of(game.book.survey)) else continue
     pen = frame.begin(canvas) else return
-    draw_plan(pen, frame.area(), game.book, seconds)
+    draw_plan(pen, frame.area(), game.book, game.selected, seconds)
   }
 }

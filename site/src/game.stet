@@ -1,8 +1,63 @@
-// The survey that's being played.
-import ./rules/notebook { Notebook }
+// The survey that's being played, and all that a player can do to it.
+import extra/undo
+import ./rules/checking { is_finished }
+import ./rules/grid { Spot, is_inside }
+import ./rules/notebook { Entries, Entry, Notebook, accepts }
 import ./rules/reach { Reach }
+import ./rules/river { Pair }
 import ./rules/setter { set_puzzle }
 
 pub var reach = Reach.spring
+var entries: Entries = Map()
 live puzzle = set_puzzle(@reach, 1)
-pub live book = Notebook(@puzzle.survey)
+pub live book = Notebook(@puzzle.survey, @entries)
+pub live is_done = is_finished(@book)
+
+pub var selected = Spot { row: 0, column: 0 }
+pub var is_pencilling = false
+
+var history = undo.History<Entries>.new()
+pub live can_undo = @history.can_undo()
+pub live can_redo = @history.can_redo()
+
+pub fn select(spot: Spot) {
+  if is_inside(@book.survey.clues, spot) { @selected = spot }
+}
+
+pub fn set_pencilling(is_on: Bool) { @is_pencilling = is_on }
+
+pub fn can_write(entry: Entry) -> Bool { accepts(@book.survey, @selected, entry) }
+
+pub fn write(entry: Entry) {
+  var changed = copy @book
+  changed.write(@selected, entry)
+  take_step(changed.entries)
+}
+
+pub fn pencil(pair: Pair) {
+  var changed = copy @book
+  changed.toggle_pencil(@selected, pair)
+  take_step(changed.entries)
+}
+
+pub fn choose(pair: Pair) {
+  if @is_pencilling { pencil(pair) } else { write(:ink(pair)) }
+}
+
+pub fn step_back() {
+  var restored = copy @book.entries
+  if @history.undo(edit restored) { keep(restored) }
+}
+
+pub fn step_forward() {
+  var restored = copy @book.entries
+  if @history.redo(edit restored) { keep(restored) }
+}
+
+fn take_step(changed: Entries) {
+  if changed == @book.entries { return }
+  @history.record(@book.entries)
+  keep(changed)
+}
+
+fn keep(changed: Entries) { @entries = changed }

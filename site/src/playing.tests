@@ -14,3 +14,16 @@ pub fn cell(tab: BrowserTab, name: Str) -> Text {
 }
 
 pub fn gauges(tab: BrowserTab) -> List<Text> { tab.texts(css("#gauges li")) }
+
+pub fn said(tab: BrowserTab) -> Text { tab.texts(css("#advice")).join("") }
+
+pub fn select(tab: BrowserTab, name: Str) { tab.click(css("#cell-{name}")) }
+
+pub fn pair_button(depth: Int, speed: Int) -> Text {
+  "Depth {depth} × speed {speed} = {depth * speed}"
+}
+
+pub fn pick(tab: BrowserTab, name: Str, depth: Int, speed: Int) {
+  select(tab, name)
+  tab.click(pair_button(depth, speed))
+}

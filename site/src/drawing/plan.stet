@@ -4,8 +4,8 @@ import math { pi }
 import ./banks { Stream }
 import ./cells { draw_boulder, draw_current, draw_figures, draw_water }
 import ./pen {
-  Area, Pen, alarm, blend, cell_size, fill, fraction, ink, line, noise, oval, paper, stroke, trace,
-  trace_box, write,
+  Area, Pen, alarm, blend, cell_size, fill, fraction, gold, ink, line, noise, oval, paper, stroke,
+  trace, trace_box, write,
 }
 import ../rules/checking { Balance, Tally, tally, too_steep }
 import ../rules/grid { Spot, spots }
@@ -22,12 +22,13 @@ pub fn stream_of(survey: Survey) -> Stream {
 
 pub fn middle(index: Int) -> F64 { (F64(index) + 0.5) * cell_size }
 
-pub fn draw_plan(pen: Pen, area: Area, notebook: Notebook, seconds: F64) {
+pub fn draw_plan(pen: Pen, area: Area, notebook: Notebook, selected: Spot?, seconds: F64) {
   survey = notebook.survey
   stream = stream_of(survey)
   draw_open_water(pen, stream, area.top, 0.0, seconds)
   draw_open_water(pen, stream, stream.length, area.bottom, seconds)
   for spot in spots(survey.clues) { draw_cell(pen, notebook, spot, seconds) }
+  if selected is some(spot) { draw_selection(pen, spot) }
   for spot in spots(survey.clues) {
     for other in too_steep(notebook, spot) { draw_ledge(pen, spot, other) }
   }
@@ -37,7 +38,17 @@ pub fn draw_plan(pen: Pen, area: Area, notebook: Notebook, seconds: F64) {
     draw_gauge(pen, tally(notebook, row), survey.flow, stream.width + 48.0, middle(row))
   }
 
+  for column in 0..survey.clues[0].size {
+    write(pen, "{column + 1}", ink, middle(column), stream.length + 12.0, 14.0)
+  }
+
   draw_flow_sign(pen, survey.flow, stream.width / 2.0)
+}
+
+fn draw_selection(pen: Pen, spot: Spot) {
+  trace_box(pen, middle(spot.column), middle(spot.row), 94.0, 94.0, 6.0)
+  stroke(pen, ink, 6.0)
+  stroke(pen, gold, 3.6)
 }
 
 fn draw_open_water(pen: Pen, stream: Stream, from: F64, to: F64, seconds: F64) {

@@ -1,0 +1,39 @@
+// What the notebook says about the selected cell.
+import ./rules/checking { tally, too_steep }
+import ./rules/grid { Spot }
+import ./rules/notebook { Notebook }
+import ./rules/survey { Clue }
+import ./wording { cell_name, row_letter }
+
+pub fn about_cell(notebook: Notebook, spot: Spot) -> Text {
+  broken_law(notebook, spot) else about_clue(notebook.survey.clue(spot))
+}
+
+fn broken_law(notebook: Notebook, spot: Spot) -> Text? {
+  if too_steep(notebook, spot).first() is some(other) {
+    return "The step to {cell_name(other)} is too steep. Neighboring depths differ by at most 1."
+  }
+
+  count = tally(notebook, spot.row)
+  flow = notebook.survey.flow
+  row = "Row {row_letter(spot.row)}"
+  match count.balance {
+    :open | :exact => none
+    :short => "{row} carries {count.total}, which is {flow - count.total} short of {flow}."
+    :over if count.total > flow =>
+      "{row} carries {count.total}, which is {count.total - flow} more than {flow}."
+    :over => "{row} already carries {count.total} of {flow}, which leaves too little for the rest."
+  }
+}
+
+fn about_clue(clue: Clue) -> Text {
+  match clue {
+    :boulder => "A boulder carries nothing, so the rest of its row takes the whole flow."
+    :whole(pair) => "The dipper measured all of this: depth {pair.depth} × speed {pair.speed} carries {pair.carried()}."
+    :carries(amount) => "This cell carries {amount}. Which depth × speed makes {amount}? Its depth has to be within 1 of each neighbor’s."
+    :depth(depth) => "This cell is {depth} deep. Which speed makes its row add up?"
+    :speed(speed) =>
+      "This cell’s speed is {speed}. Which depth suits its neighbors, and makes its row add up?"
+    :lost => "This scrap was lost. Work out what the cell carries from its row, and its depth from its neighbors."
+  }
+}

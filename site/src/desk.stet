@@ -1,0 +1,41 @@
+// Where the player works: a word about the selected cell, the table of pairs, and the tools.
+import icons { Icon }
+import ./advice
+import ./game
+import ./pair_table { PairTable }
+import ./wording { cell_name }
+
+pub view Desk() {
+  <section class="desk sheet" aria-label="Notebook">
+    <div class="advice">
+      <h2>{cell_name(game.selected)}</h2>
+      <p id="advice" role="status">{advice.about_cell(game.book, game.selected)}</p>
+    </div>
+    <PairTable/>
+    <Tools/>
+  </section>
+}
+
+view Tools() {
+  <div class="tools">
+    <button aria-pressed={not game.is_pencilling} on.click={game.set_pencilling(false)}>
+      <Icon name={icons.pen_tool}/>"Ink"
+    </button>
+    <button aria-pressed={game.is_pencilling} on.click={game.set_pencilling(true)}>
+      <Icon name={icons.pencil}/>"Pencil"
+    </button>
+    <button
+      class="ghost"
+      disabled={game.book.entry(game.selected) == :blank}
+      on.click={game.write(:blank)}
+    >
+      <Icon name={icons.eraser}/>"Erase"
+    </button>
+    <button class="ghost" disabled={not game.can_undo} on.click={game.step_back()}>
+      <Icon name={icons.undo_2}/>"Undo"
+    </button>
+    <button class="ghost" disabled={not game.can_redo} on.click={game.step_forward()}>
+      <Icon name={icons.redo_2}/>"Redo"
+    </button>
+  </div>
+}

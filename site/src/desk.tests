@@ -1,0 +1,70 @@
+import test_tabs { css, open_tab }
+import ./playing { cell, gauges, pair_button, pick, said, select }
+
+with test_tabs
+
+test "picking a pair fills the cell and moves its row's gauge" {
+  tab = open_tab("/")
+  pick(tab, "B3", 1, 4)
+  expect cell(tab, "B3") == "depth 1, speed 4, carries 4"
+  expect gauges(tab)[1] == "Row B carries 13, too little"
+  expect said(tab) == "Row B carries 13, which is 4 short of 17."
+  pick(tab, "B3", 2, 4)
+  expect gauges(tab)[1] == "Row B carries 17 exactly"
+  pick(tab, "C2", 2, 3)
+  expect gauges(tab)[2] == "Row C carries 19, too much"
+  expect said(tab) == "Row C carries 19, which is 2 more than 17."
+}
+
+test "the table only offers pairs that fit the scrap" {
+  tab = open_tab("/")
+  expect tab.texts(css(".pair:enabled")) == ["12", "12"]
+  select(tab, "B3")
+  expect tab.texts(css(".pair:enabled")) == ["4", "8", "12", "16"]
+  select(tab, "C2")
+  expect tab.count(css(".pair:enabled")) == 16
+  for fixed in ["A3", "B1"] {
+    select(tab, fixed)
+    expect tab.count(css(".pairs button:enabled")) == 0
+  }
+}
+
+test "a step that's too steep is marked on both sides, until it's erased" {
+  tab = open_tab("/")
+  pick(tab, "A2", 2, 1)
+  pick(tab, "A1", 4, 3)
+  expect cell(tab, "A1") == "depth 4, speed 3, carries 12, too steep beside A2"
+  expect cell(tab, "A2") == "depth 2, speed 1, carries 2, too steep beside A1"
+  expect said(tab).starts_with("The step to A2 is too steep.")
+  tab.click("Erase")
+  expect cell(tab, "A1") == "carries 12"
+  expect cell(tab, "A2") == "depth 2, speed 1, carries 2"
+}
+
+test "pencil marks are toggled, and never count toward a row" {
+  tab = open_tab("/")
+  select(tab, "C2")
+  tab.right_click(pair_button(4, 1))
+  tab.click("Pencil")
+  tab.click(pair_button(2, 2))
+  expect cell(tab, "C2") == "maybe 2×2 or 4×1"
+  tab.click(pair_button(4, 1))
+  expect cell(tab, "C2") == "maybe 2×2"
+  expect gauges(tab)[2] == "Row C carries 13 of 17"
+  tab.click("Ink")
+  tab.click(pair_button(2, 2))
+  expect gauges(tab)[2] == "Row C carries 17 exactly"
+}
+
+test "Undo and Redo go a step at a time, and a double click is one step" {
+  tab = open_tab("/")
+  tab.click("Only the depth, 3")
+  tab.double_click(pair_button(3, 4))
+  tab.click("Undo")
+  expect cell(tab, "A1") == "depth 3, carries 12"
+  tab.click("Undo")
+  expect cell(tab, "A1") == "carries 12" and tab.is_disabled("Undo")
+  tab.click("Redo")
+  tab.click("Redo")
+  expect cell(tab, "A1") == "depth 3, speed 4, carries 12" and tab.is_disabled("Redo")
+}
