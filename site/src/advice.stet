@@ -1,8 +1,8 @@
 // What the notebook says about the selected cell.
 import ./rules/checking { tally, too_steep }
 import ./rules/grid { Spot }
-import ./rules/notebook { Notebook }
-import ./rules/survey { Clue }
+import ./rules/notebook { Entry, Notebook }
+import ./rules/survey { Clue, Survey }
 import ./wording { cell_name, row_letter }
 
 pub fn about_cell(notebook: Notebook, spot: Spot) -> Text {
@@ -35,5 +35,18 @@ fn about_clue(clue: Clue) -> Text {
     :speed(speed) =>
       "This cell’s speed is {speed}. Which depth suits its neighbors, and makes its row add up?"
     :lost => "This scrap was lost. Work out what the cell carries from its row, and its depth from its neighbors."
+  }
+}
+
+// Why something that was typed doesn't fit the cell.
+pub fn about_refusal(survey: Survey, spot: Spot, typed: Entry) -> Text {
+  limit = survey.limit
+  match (survey.clue(spot), typed) {
+    (:boulder | :whole(_), _) => about_clue(survey.clue(spot))
+    (:carries(amount), :depth(depth)) if depth <= limit =>
+      "At depth {depth}, no speed from 1 to {limit} carries {amount}."
+    (:carries(amount), :ink(pair)) if pair.speed <= limit =>
+      "{wording.pair(pair)} is {pair.carried()}, but this cell carries {amount}."
+    else => "In this reach, depths and speeds only go up to {limit}."
   }
 }

@@ -25,6 +25,7 @@ pub view Board() {
           class="plain"
           aria-label={describe_cell(game.book, spot)}
           aria-current={spot == game.selected}
+          tabindex={if spot == game.selected { 0 } else { -1 }}
           on.click={game.select(spot)}
         ></button>
       }

@@ -5,11 +5,17 @@ import ./game
 import ./pair_table { PairTable }
 import ./wording { cell_name }
 
+live remark = match game.aside {
+  none => advice.about_cell(game.book, game.selected)
+  some(:half_pencilled(depth)) => "Pencilling in depth {depth}. Now type its speed."
+  some(:refused(typed)) => advice.about_refusal(game.book.survey, game.selected, typed)
+}
+
 pub view Desk() {
   <section class="desk sheet" aria-label="Notebook">
     <div class="advice">
       <h2>{cell_name(game.selected)}</h2>
-      <p id="advice" role="status">{advice.about_cell(game.book, game.selected)}</p>
+      <p id="advice" role="status">{@remark}</p>
     </div>
     <PairTable/>
     <Tools/>

@@ -4,7 +4,7 @@ import ./rules/checking { is_finished }
 import ./rules/grid { Spot, is_inside }
 import ./rules/notebook { Entries, Entry, Notebook, accepts }
 import ./rules/reach { Reach }
-import ./rules/river { Pair }
+import ./rules/river { Measure, Pair }
 import ./rules/setter { set_puzzle }
 
 pub var reach = Reach.spring
@@ -16,15 +16,24 @@ pub live is_done = is_finished(@book)
 pub var selected = Spot { row: 0, column: 0 }
 pub var is_pencilling = false
 
+// What the notebook has to say in place of its usual advice. It lasts until the next thing is done.
+pub type Aside = half_pencilled(depth: Measure) | refused(Entry)
+
+pub var aside: Aside? = none
+
 var history = undo.History<Entries>.new()
 pub live can_undo = @history.can_undo()
 pub live can_redo = @history.can_redo()
 
 pub fn select(spot: Spot) {
   if is_inside(@book.survey.clues, spot) { @selected = spot }
+  @aside = none
 }
 
-pub fn set_pencilling(is_on: Bool) { @is_pencilling = is_on }
+pub fn set_pencilling(is_on: Bool) {
+  @is_pencilling = is_on
+  @aside = none
+}
 
 pub fn can_write(entry: Entry) -> Bool { accepts(@book.survey, @selected, entry) }
 
@@ -41,7 +50,30 @@ pub fn pencil(pair: Pair) {
 }
 
 pub fn choose(pair: Pair) {
-  if @is_pencilling { pencil(pair) } else { write(:ink(pair)) }
+  if not can_write(:ink(pair)) {
+    @aside = :refused(:ink(pair))
+  } else if @is_pencilling {
+    pencil(pair)
+  } else {
+    write(:ink(pair))
+  }
+}
+
+// A digit is whichever number the cell is missing, and the depth comes first.
+pub fn type_digit(digit: Measure) {
+  match (@book.survey.clue(@selected), typed_depth()) {
+    (:speed(speed), _) => choose(Pair { depth: digit, speed })
+    (:depth(depth), _) | (_, some(depth)) => choose(Pair { depth, speed: digit })
+    _ if not can_write(:depth(digit)) => @aside = :refused(:depth(digit))
+    _ if @is_pencilling => @aside = :half_pencilled(digit)
+    else => write(:depth(digit))
+  }
+}
+
+fn typed_depth() -> Measure? {
+  if @aside is some(:half_pencilled(depth)) { return depth }
+  if not @is_pencilling and @book.entry(@selected) is :depth(depth) { return depth }
+  none
 }
 
 pub fn step_back() {
@@ -55,9 +87,13 @@ pub fn step_forward() {
 }
 
 fn take_step(changed: Entries) {
+  @aside = none
   if changed == @book.entries { return }
   @history.record(@book.entries)
   keep(changed)
 }
 
-fn keep(changed: Entries) { @entries = changed }
+fn keep(changed: Entries) {
+  @entries = changed
+  @aside = none
+}

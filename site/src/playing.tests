@@ -27,3 +27,7 @@ pub fn pick(tab: BrowserTab, name: Str, depth: Int, speed: Int) {
   select(tab, name)
   tab.click(pair_button(depth, speed))
 }
+
+pub fn press_keys(tab: BrowserTab, keys: Str) {
+  for name in keys.split(' ') { tab.press(name) }
+}

@@ -1,0 +1,47 @@
+// Playing by the keyboard.
+import widgets/shortcuts { Command }
+import ./game
+import ./rules/grid { Spot }
+import ./rules/river { Measure }
+import ./wording { cell_name }
+
+pub type Order = move(down: Int, right: Int) | swap_pen | erase | undo | redo
+
+pub const commands: List<Command<Order>> = [
+  Command { id: :swap_pen, label: "Ink or pencil", keys: "p" },
+  Command { id: :erase, label: "Erase", keys: "backspace" },
+  Command { id: :undo, label: "Undo", keys: "mod+z" },
+  Command { id: :redo, label: "Redo", keys: "mod+shift+z" },
+]
+
+const unlisted: List<Command<Order>> = [
+  Command { id: :move(-1, 0), label: "Up", keys: "up" },
+  Command { id: :move(1, 0), label: "Down", keys: "down" },
+  Command { id: :move(0, -1), label: "Left", keys: "left" },
+  Command { id: :move(0, 1), label: "Right", keys: "right" },
+  Command { id: :erase, label: "Erase", keys: "delete" },
+]
+
+var listener = shortcuts.Listener()
+
+pub fn press(event: KeyEvent) {
+  if digit_of(event) is some(digit) { return game.type_digit(digit) }
+  match @listener.press(event, commands + unlisted) else return {
+    :move(down, right) => {
+      game.select(Spot { row: game.selected.row + down, column: game.selected.column + right })
+      focus_selection()
+    }
+    :swap_pen => game.set_pencilling(not game.is_pencilling)
+    :erase => game.write(:blank)
+    :undo => game.step_back()
+    :redo => game.step_forward()
+  }
+}
+
+pub fn focus_selection() { Window.focus("cell-{cell_name(game.selected)}") }
+
+// With a modifier a digit belongs to the browser, and one that's held down only counts once.
+fn digit_of(event: KeyEvent) -> Measure? {
+  if event.ctrl or event.meta or event.alt or event.repeat { return none }
+  Measure.of(try event.key.to_int())
+}

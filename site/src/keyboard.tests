@@ -1,0 +1,45 @@
+import test_tabs { css, open_tab }
+import ./playing { cell, press_keys, said }
+
+with test_tabs
+
+test "digits fill in whatever is missing, depth first" {
+  tab = open_tab("/")
+  tab.press("3")
+  expect cell(tab, "A1") == "depth 3, carries 12"
+  press_keys(tab, "4 down right right 2")
+  expect cell(tab, "A1") == "depth 3, speed 4, carries 12"
+  expect cell(tab, "B3") == "depth 2, speed 4, carries 8"
+  tab.press("backspace")
+  expect cell(tab, "B3") == "speed 4"
+  tab.press("ctrl+z")
+  expect cell(tab, "B3") == "depth 2, speed 4, carries 8"
+}
+
+test "a digit that doesn't fit is refused, with the reason" {
+  tab = open_tab("/")
+  tab.press("6")
+  expect said(tab) == "In this reach, depths and speeds only go up to 4."
+  tab.press("2")
+  expect said(tab) == "At depth 2, no speed from 1 to 4 carries 12."
+  press_keys(tab, "3 3")
+  expect said(tab) == "3×3 is 9, but this cell carries 12."
+  expect cell(tab, "A1") == "depth 3, carries 12"
+}
+
+test "the arrows stop at the banks, and a boulder or a whole scrap can't be typed over" {
+  tab = open_tab("/")
+  press_keys(tab, "up left down 2 2 up right right right 2 2")
+  expect tab.is_focused(css("#cell-A3"))
+  expect cell(tab, "B1") == "boulder" and cell(tab, "A3") == "depth 1, speed 3, carries 3"
+  expect tab.is_disabled("Undo")
+}
+
+test "a pencil mark takes two digits, and half of one doesn't follow the selection" {
+  tab = open_tab("/")
+  press_keys(tab, "p 4 3 3 4 3")
+  expect said(tab) == "Pencilling in depth 3. Now type its speed."
+  press_keys(tab, "right 2 1")
+  expect cell(tab, "A1") == "carries 12, maybe 3×4 or 4×3"
+  expect cell(tab, "A2") == "carries 2, maybe 2×1"
+}
