@@ -30,11 +30,13 @@ h2 {
 p { flex: 1; max-height: 100%; overflow-y: auto; font-size: 0.95rem; line-height: 1.3 }
 
 .tools {
-  display: grid;
+  display: flex;
+  flex-direction: column;
   gap: 4px;
-  align-content: start;
+  width: 7.6rem;
   padding-top: 15px;
 }
 
+.hint { margin-top: auto }
 .tools button { justify-content: start; touch-action: manipulation }
 .tools button[aria-pressed="true"] { background: var(--ink); color: white }

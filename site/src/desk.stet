@@ -1,6 +1,7 @@
 // Where the player works: a word about the selected cell, the table of pairs, and the tools.
 import icons { Icon }
 import ./advice
+import ./explaining { explain }
 import ./game
 import ./pair_table { PairTable }
 import ./wording { cell_name }
@@ -9,6 +10,13 @@ live remark = match game.aside {
   none => advice.about_cell(game.book, game.selected)
   some(:half_pencilled(depth)) => "Pencilling in depth {depth}. Now type its speed."
   some(:refused(typed)) => advice.about_refusal(game.book.survey, game.selected, typed)
+  some(:hint(hint)) => explain(hint, game.book)
+}
+
+live hint_label = match game.aside {
+  some(:hint(:mistake(_))) => "Rub it out"
+  some(:hint(:step(_))) => "Write it in"
+  else => "Hint"
 }
 
 pub view Desk() {
@@ -42,6 +50,10 @@ view Tools() {
     </button>
     <button class="ghost" disabled={not game.can_redo} on.click={game.step_forward()}>
       <Icon name={icons.redo_2}/>"Redo"
+    </button>
+    <button class="hint" class.primary={game.aside is some(:hint(_))} on.click={game.ask_dipper()}>
+      <Icon name={icons.bird}/>
+      {@hint_label}
     </button>
   </div>
 }

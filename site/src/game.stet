@@ -2,6 +2,7 @@
 import extra/undo
 import ./rules/checking { is_finished }
 import ./rules/grid { Spot, is_inside }
+import ./rules/hint { Hint, find_hint }
 import ./rules/notebook { Entries, Entry, Notebook, accepts }
 import ./rules/reach { Reach }
 import ./rules/river { Measure, Pair }
@@ -17,7 +18,7 @@ pub var selected = Spot { row: 0, column: 0 }
 pub var is_pencilling = false
 
 // What the notebook has to say in place of its usual advice. It lasts until the next thing is done.
-pub type Aside = half_pencilled(depth: Measure) | refused(Entry)
+pub type Aside = half_pencilled(depth: Measure) | refused(Entry) | hint(Hint)
 
 pub var aside: Aside? = none
 
@@ -74,6 +75,14 @@ fn typed_depth() -> Measure? {
   if @aside is some(:half_pencilled(depth)) { return depth }
   if not @is_pencilling and @book.entry(@selected) is :depth(depth) { return depth }
   none
+}
+
+// Asking once explains a step, and asking again takes it.
+pub fn ask_dipper() {
+  if @aside is some(:hint(shown)) { return write(shown.entry()) }
+  found = find_hint(@puzzle, @book) else return
+  select(found.spot())
+  @aside = :hint(found)
 }
 
 pub fn step_back() {

@@ -5,11 +5,12 @@ import ./rules/grid { Spot }
 import ./rules/river { Measure }
 import ./wording { cell_name }
 
-pub type Order = move(down: Int, right: Int) | swap_pen | erase | undo | redo
+pub type Order = move(down: Int, right: Int) | swap_pen | erase | undo | redo | hint
 
 pub const commands: List<Command<Order>> = [
   Command { id: :swap_pen, label: "Ink or pencil", keys: "p" },
   Command { id: :erase, label: "Erase", keys: "backspace" },
+  Command { id: :hint, label: "Hint, and again to take it", keys: "h" },
   Command { id: :undo, label: "Undo", keys: "mod+z" },
   Command { id: :redo, label: "Redo", keys: "mod+shift+z" },
 ]
@@ -33,6 +34,7 @@ pub fn press(event: KeyEvent) {
     }
     :swap_pen => game.set_pencilling(not game.is_pencilling)
     :erase => game.write(:blank)
+    :hint => game.ask_dipper()
     :undo => game.step_back()
     :redo => game.step_forward()
   }

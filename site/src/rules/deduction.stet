@@ -111,8 +111,10 @@ pub fn by_row_total(candidates: [Cell], row: [List<Cell>], column: Int, flow: In
 }
 
 // How many of a row's products are still unknown. A person can only juggle a few at once.
-pub fn count_unknowns(row: [List<Cell>]) -> Int {
-  row.count(choices => choices.any(cell => cell.carried() != choices[0].carried()))
+pub fn count_unknowns(row: [List<Cell>]) -> Int { row.count(choices => is_unknown(choices)) }
+
+pub fn is_unknown(choices: [Cell]) -> Bool {
+  choices.any(cell => cell.carried() != choices[0].carried())
 }
 
 // What's left of one cell's options. Its row's total is only used once that row is down to

@@ -1,0 +1,71 @@
+// Puts a hint into words.
+import ./rules/hint { Hint, Reason, Step }
+import ./rules/notebook { Notebook }
+import ./rules/river { Pair }
+import ./wording { cell_name, depth_span, series }
+
+// A longer list of pairs is only counted.
+const max_pairs_listed = 4
+
+pub fn explain(hint: Hint, notebook: Notebook) -> Text {
+  :step(step) = hint else {
+    if notebook.entry(hint.spot()) is :pencil(_) {
+      return "The dipper has been down to look, and the right pair isn’t among these pencil marks."
+    }
+
+    return "The dipper has been down to look, and what’s written here isn’t right."
+  }
+
+  sentences = [
+    opening(step, notebook),
+    about_neighbors(step.reasons),
+    about_row(step.reasons),
+    conclusion(step),
+  ]
+  sentences.filter(sentence => not sentence.is_empty()).join(" ")
+}
+
+fn opening(step: Step, notebook: Notebook) -> Text {
+  if notebook.entry(step.spot) != :blank { return "Your notes allow {list(step.before)}." }
+  match notebook.survey.clue(step.spot) {
+    :carries(amount) =>
+      "With factors up to {notebook.survey.limit}, {amount} can only be {list(step.before)}."
+    :depth(depth) => "This cell is {depth} deep."
+    :speed(speed) => "This cell’s speed is {speed}."
+    else => "This scrap was lost."
+  }
+}
+
+fn about_neighbors(reasons: [Reason]) -> Text {
+  var facts = List<Text>()
+  for reason in reasons {
+    if reason is :neighbor(spot, pairs) {
+      facts.push("{cell_name(spot)} is {depth_span(pairs)} deep")
+    }
+  }
+
+  if facts.is_empty() { "" } else { "Next to it, {series(facts, "and")}." }
+}
+
+fn about_row(reasons: [Reason]) -> Text {
+  some(:row_total(remainder, partners)) = reasons.last() else return ""
+  if partners.is_empty() {
+    return "The rest of the row leaves {remainder} for this cell."
+  }
+
+  "It has to share {remainder} with {series(partners.map(cell_name), "and")}."
+}
+
+fn conclusion(step: Step) -> Text {
+  if step.reasons.is_empty() { return "" }
+  if step.after.size == 1 {
+    "So it’s {list(step.after)}."
+  } else {
+    "That leaves {list(step.after)}."
+  }
+}
+
+fn list(pairs: [Pair]) -> Text {
+  if pairs.size > max_pairs_listed { return "{pairs.size} pairs" }
+  series(pairs.map(wording.pair), "or")
+}

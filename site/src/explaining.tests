@@ -1,0 +1,42 @@
+import test_tabs { css, open_tab }
+import ./playing { cell, pick, said, select }
+import ./rules/hint { find_hint }
+import ./rules/samples { brook_puzzle, brook_survey }
+
+test "the brook's hints give its reasoning, easiest first" {
+  var notebook = Notebook(brook_survey()), told = List<Text>()
+  while find_hint(brook_puzzle(), notebook) is some(hint) {
+    told.push("{cell_name(hint.spot())}: {explain(hint, notebook)}")
+    notebook.write(hint.spot(), hint.entry())
+  }
+
+  expect told == [
+    "A2: With factors up to 4, 6 can only be 2×3 or 3×2. Next to it, A1 is 1 deep. So it’s 2×3.",
+    "A3: This scrap was lost. Next to it, A2 is 2 deep. The rest of the row leaves 12 for this cell. So it’s 3×4.",
+    "B1: This cell is 2 deep. It has to share 20 with B3. So it’s 2×4.",
+    "B3: This cell’s speed is 3. The rest of the row leaves 12 for this cell. So it’s 4×3.",
+  ]
+}
+
+test "a hint selects its cell, and only writes when it's asked to" with test_tabs {
+  tab = open_tab("/")
+  tab.click("Hint")
+  expect tab.texts(css(".advice h2")) == ["B2"]
+  expect said(tab) == "With factors up to 4, 9 can only be 3×3."
+  expect cell(tab, "B2") == "carries 9"
+  tab.click("Write it in")
+  expect cell(tab, "B2") == "depth 3, speed 3, carries 9"
+  tab.click("Hint")
+  select(tab, "C2")
+  expect not tab.is_visible("Write it in")
+}
+
+test "a hint points out a mistake, and can rub it out" with test_tabs {
+  tab = open_tab("/")
+  pick(tab, "C3", 4, 3)
+  select(tab, "A1")
+  tab.press("h")
+  expect said(tab).ends_with("what’s written here isn’t right.")
+  tab.click("Rub it out")
+  expect cell(tab, "C3") == "carries 12"
+}
