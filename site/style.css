@@ -28,7 +28,17 @@ main {
   padding: 12px 16px 16px;
 }
 
-main > header { grid-area: header }
+main > header {
+  grid-area: header;
+  display: flex;
+  gap: 6px;
+  align-items: center;
+}
+
+h1 { margin-inline-end: auto; font-size: 1.75rem; font-style: italic; letter-spacing: 0 }
+
+dialog { background: var(--paper); color: var(--ink) }
+dialog h2 { font-size: 1.5rem }
 
 .sheet {
   grid-area: sheet;

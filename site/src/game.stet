@@ -1,20 +1,31 @@
 // The survey that's being played, and all that a player can do to it.
+import storage
 import extra/undo
-import ./rules/checking { is_finished }
+import ./rules/checking { is_finished, unfilled }
 import ./rules/grid { Spot, is_inside }
 import ./rules/hint { Hint, find_hint }
+import ./rules/journal { Journal, Progress }
 import ./rules/notebook { Entries, Entry, Notebook, accepts }
 import ./rules/reach { Reach }
 import ./rules/river { Measure, Pair }
 import ./rules/setter { set_puzzle }
 
-pub var reach = Reach.spring
-var entries: Entries = Map()
-live puzzle = set_puzzle(@reach, 1)
-pub live book = Notebook(@puzzle.survey, @entries)
+live journal = storage.slot("journal", Journal {}, on.outside_change: forget_steps())
+
+pub live reach = @journal.value.reach
+pub live number = progress_in(@reach).number
+live puzzle = set_puzzle(@reach, @number)
+pub live book = Notebook(@puzzle.survey, progress_in(@reach).entries)
 pub live is_done = is_finished(@book)
 
-pub var selected = Spot { row: 0, column: 0 }
+// Another tab may move to a smaller reach, so the cell that was picked may not be there any more.
+var picked: Spot? = none
+
+pub live selected = match @picked {
+  some(spot) if is_inside(@puzzle.answer, spot) => spot
+  else => first_to_fill()
+}
+
 pub var is_pencilling = false
 
 // What the notebook has to say in place of its usual advice. It lasts until the next thing is done.
@@ -26,8 +37,27 @@ var history = undo.History<Entries>.new()
 pub live can_undo = @history.can_undo()
 pub live can_redo = @history.can_redo()
 
+pub fn progress_in(place: Reach) -> Progress { @journal.value.progress(place) }
+
+fn first_to_fill() -> Spot {
+  unfilled(Notebook(@puzzle.survey)).first() else Spot { row: 0, column: 0 }
+}
+
+pub fn travel(place: Reach) {
+  if place == @reach and not @is_done { return }
+  @journal.change(it => it.travel(place))
+  @picked = none
+  @is_pencilling = false
+  forget_steps()
+}
+
+fn forget_steps() {
+  @history.clear()
+  @aside = none
+}
+
 pub fn select(spot: Spot) {
-  if is_inside(@book.survey.clues, spot) { @selected = spot }
+  if is_inside(@book.survey.clues, spot) { @picked = spot }
   @aside = none
 }
 
@@ -85,6 +115,8 @@ pub fn ask_dipper() {
   @aside = :hint(found)
 }
 
+pub fn start_over() { take_step(Map()) }
+
 pub fn step_back() {
   var restored = copy @book.entries
   if @history.undo(edit restored) { keep(restored) }
@@ -103,6 +135,13 @@ fn take_step(changed: Entries) {
 }
 
 fn keep(changed: Entries) {
-  @entries = changed
+  place = @reach
+  progress = Progress {
+    number: @number,
+    entries: changed,
+    is_finished: is_finished(Notebook(@puzzle.survey, changed)),
+  }
+
+  @journal.change(it => it.reaches[place] = copy progress)
   @aside = none
 }

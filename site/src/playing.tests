@@ -31,3 +31,8 @@ pub fn pick(tab: BrowserTab, name: Str, depth: Int, speed: Int) {
 pub fn press_keys(tab: BrowserTab, keys: Str) {
   for name in keys.split(' ') { tab.press(name) }
 }
+
+pub fn go_to(tab: BrowserTab, reach: Str) {
+  tab.click(css("#reach"))
+  tab.click(css("#reach-{reach}"))
+}

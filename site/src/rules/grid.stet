@@ -1,7 +1,8 @@
 // Places in a grid, which is a list of rows. Row 0 is farthest upstream, and column 0 is at the
 // left.
+import json { Json }
 
-pub data Spot { row: Int, column: Int }
+pub data Spot is Json { row: Int, column: Int }
 
 pub fn is_inside<T>(grid: [List<T>], spot: Spot) -> Bool {
   0 <= spot.row < grid.size and 0 <= spot.column < grid[spot.row].size

@@ -1,10 +1,12 @@
 // What the player has written on a survey.
+import json { Json }
 import ./grid { Spot, is_inside }
 import ./river { Cell, Measure, Pair }
 import ./survey { Survey }
 
 // An inked pair is the player's answer, and pencilled pairs are only maybes.
 pub type Entry = blank | depth(Measure) | pencil(List<Pair>) | ink(Pair)
+pub Entry is Json
 
 pub type Entries = Map<Spot, Entry>
 

@@ -1,5 +1,6 @@
 // The river's six reaches, from its source down. Each is a level of difficulty.
-//
+import json { Json }
+
 // `limit` is the greatest depth or speed, and `unknowns` is the most unknown products in one row
 // that a player has to work out together. `lost` is how many cells may lose all their measurements,
 // and `halved` how many may keep just a depth or a speed.
@@ -12,3 +13,5 @@ pub table Reach | title: Str | rows: Int | columns: Int | boulders: Int | limit:
   pool   | "Otter Pool" | 6 | 5 | 4 | 8 | 2 | 5 | 9
   gorge  | "The Gorge"  | 7 | 6 | 7 | 8 | 3 | 7 | 13
 }
+
+pub Reach is Json

@@ -1,10 +1,11 @@
 // A riverbed, and the two laws that every river keeps.
+import json { Json }
 import ./grid { Spot, are_neighbors, is_inside, spots }
 
 // A depth or a speed. Each is one digit, so that it's typed with one key.
 pub type Measure = Int where 1 <= it <= 9
 
-pub data Pair { depth: Measure, speed: Measure }
+pub data Pair is Json { depth: Measure, speed: Measure }
 
 pub fn Pair.carried(self) -> Int { Int(@depth) * @speed }
 

@@ -1,0 +1,42 @@
+// The dialog for choosing a reach.
+import widgets/dialog
+import ./game
+import ./rules/reach { Reach }
+
+table blurb(reach: Reach) -> Str {
+  :spring => "A trickle to learn in."
+  :beck   => "Each row gives up one secret at a time."
+  :ford   => "Two cells may have to be worked out together."
+  :mill   => "Wider water, and more of it lost."
+  :pool   => "Deep water, with more ways to factor."
+  :gorge  => "Up to three unknowns in a row at once."
+}
+
+pub view ReachDialog(on.close) {
+  <dialog.Dialog aria-label="Choose a reach" on.close={on.close()}>
+    <h2>"Down the river"</h2>
+    <ol>
+      for reach in Reach.all {
+        finished = game.progress_in(reach).finished_count()
+        <li class.surveyed={finished > 0} style.--width={reach.rows}>
+          <button
+            id="reach-{reach.name}"
+            class="plain"
+            aria-current={reach == game.reach}
+            autofocus={reach == game.reach}
+            on.click={
+              game.travel(reach)
+              on.close()
+            }
+          >
+            <strong>{reach.title}</strong>
+            <small>"{reach.rows} rows of {reach.columns}, factors to {reach.limit}"</small>
+            <span class="blurb">{blurb(reach)}</span>
+            if finished > 0 { <span class="badge success">"{finished} finished"</span> }
+          </button>
+        </li>
+      }
+    </ol>
+    <footer><button on.click={on.close()}>"Close"</button></footer>
+  </dialog.Dialog>
+}

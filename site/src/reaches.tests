@@ -1,0 +1,65 @@
+import test_tabs { css, open_tab }
+import ./playing { cell, gauges, go_to, pick, select }
+
+with test_tabs
+
+test "work is kept through a reload, and through a trip to another reach" {
+  tab = open_tab("/")
+  pick(tab, "A1", 3, 4)
+  go_to(tab, "ford")
+  expect tab.is_disabled("Undo")
+  tab.reload()
+  expect tab.is_visible("Mossy Ford, no. 1")
+  expect tab.count(css("#cells button")) == 20 and gauges(tab).size == 5
+  go_to(tab, "spring")
+  expect cell(tab, "A1") == "depth 3, speed 4, carries 12"
+}
+
+test "a hint doesn't follow the player to another reach" {
+  tab = open_tab("/")
+  tab.click("Hint")
+  expect tab.is_visible("Write it in")
+  go_to(tab, "beck")
+  expect tab.is_visible("Hint")
+}
+
+test "starting over can be undone" {
+  tab = open_tab("/")
+  pick(tab, "A1", 3, 4)
+  tab.click("Start over")
+  expect cell(tab, "A1") == "carries 12"
+  go_to(tab, "spring")
+  tab.click("Undo")
+  expect cell(tab, "A1") == "depth 3, speed 4, carries 12"
+}
+
+test "two tabs share one notebook, and neither can undo the other's work" {
+  first = open_tab("/")
+  second = open_tab("/")
+  pick(first, "A1", 3, 4)
+  pick(second, "A2", 2, 1)
+  expect cell(second, "A1") == "depth 3, speed 4, carries 12"
+  expect cell(first, "A2") == "depth 2, speed 1, carries 2"
+  expect first.is_disabled("Undo")
+
+  go_to(first, "gorge")
+  select(first, "G6")
+  go_to(second, "spring")
+  expect first.texts(css(".advice h2")) == ["A1"]
+}
+
+test "a damaged save gives a fresh start" {
+  tab = open_tab("/")
+  pick(tab, "A1", 3, 4)
+  tab.store(:local, "journal", "soggy")
+  tab.reload()
+  expect cell(tab, "A1") == "carries 12"
+}
+
+test "the game goes on when nothing can be saved" {
+  tab = open_tab("/")
+  tab.set_storage_full(true)
+  pick(tab, "A1", 3, 4)
+  pick(tab, "A2", 2, 1)
+  expect cell(tab, "A1") == "depth 3, speed 4, carries 12"
+}

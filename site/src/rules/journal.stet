@@ -1,0 +1,31 @@
+// All that's kept between visits. A puzzle isn't saved, since its reach and number set it again.
+import json { Json }
+import ./notebook { Entries }
+import ./reach { Reach }
+
+// The survey that's open in one reach. Those with lower numbers have all been finished.
+pub data Progress is Json { number: Int = 1, entries: Entries = Map(), is_finished: Bool = false }
+
+pub fn Progress.finished_count(self) -> Int {
+  if @is_finished { @number } else { @number - 1 }
+}
+
+pub data Journal is Json { reach: Reach = :spring, reaches: Map<Reach, Progress> = Map() }
+
+pub fn Journal.progress(self, reach: Reach) -> Progress { @reaches.get(reach) else Progress {} }
+
+// Goes to a reach's unfinished survey, which is a new one if its last was finished.
+pub fn Journal.travel(edit self, reach: Reach) {
+  // Traveling never loses unfinished work, and never changes how many surveys are finished.
+  claim every other: Reach {
+    before = (old self).progress(other)
+    (before.is_finished or identical(@progress(other), before))
+      and @progress(other).finished_count() == before.finished_count()
+  }
+
+  claim @reach == reach and not @progress(reach).is_finished
+
+  @reach = reach
+  last = @progress(reach)
+  if last.is_finished { @reaches[reach] = Progress { number: last.number + 1 } }
+}
