@@ -40,6 +40,9 @@ h1 { margin-inline-end: auto; font-size: 1.75rem; font-style: italic; letter-spa
 dialog { background: var(--paper); color: var(--ink) }
 dialog h2 { font-size: 1.5rem }
 
+.picture { position: relative; overflow: hidden; border-radius: var(--picture-radius) }
+.picture canvas { position: absolute; inset: 0; width: 100%; height: 100% }
+
 .sheet {
   grid-area: sheet;
   padding: 8px 16px 14px;

@@ -1,6 +1,7 @@
 // The Dipper's River Survey, a puzzle of depths and speeds.
 import icons { Icon }
 import ./board { Board }
+import ./cutaway { Cutaway }
 import ./desk { Desk }
 import ./game
 import ./keyboard
@@ -10,6 +11,7 @@ view Page() {
   <main class="light" on.keydown={keyboard.press(event)}>
     <Header/>
     <Board/>
+    <Cutaway/>
     <Desk/>
   </main>
 }

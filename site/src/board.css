@@ -1,18 +1,4 @@
-.board {
-  grid-area: board;
-  position: relative;
-  container-type: size;
-  overflow: hidden;
-  border-radius: var(--picture-radius);
-  background: #5b7c43;
-}
-
-canvas {
-  position: absolute;
-  inset: 0;
-  width: 100%;
-  height: 100%;
-}
+.board { grid-area: board; container-type: size; background: #5b7c43 }
 
 /* This leaves room for the posts on the left, the gauges on the right and the sign above. */
 #cells {

@@ -11,7 +11,7 @@ import ./wording { cell_name, describe_cell, describe_row }
 
 pub view Board() {
   <section
-    class="board"
+    class="board picture"
     aria-label="The river from above"
     style.--rows={game.reach.rows}
     style.--columns={game.reach.columns}

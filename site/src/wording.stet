@@ -2,7 +2,7 @@
 // these.
 import ./rules/checking { Tally, tally, too_steep }
 import ./rules/grid { Spot }
-import ./rules/notebook { Notebook }
+import ./rules/notebook { Notebook, Reading }
 import ./rules/river { Pair }
 
 pub fn row_letter(row: Int) -> Text { "{Char(u8('A' + row))}" }
@@ -51,4 +51,24 @@ pub fn describe_cell(notebook: Notebook, spot: Spot) -> Text {
   for other in too_steep(notebook, spot) { facts.push("too steep beside {cell_name(other)}") }
   if facts.is_empty() { facts.push("blank") }
   "{cell_name(spot)}: {facts.join(", ")}"
+}
+
+// As in "3×? = ?".
+pub fn sum(reading: Reading) -> Text {
+  "{figure(reading.depth)}×{figure(reading.speed)} = {figure(reading.carried)}"
+}
+
+fn figure(number: Int?) -> Text { number.map(known => "{known}") else "?" }
+
+// As in "Row B: 9 + ? = 17". A row that can't add up gets "≠".
+pub fn equation(notebook: Notebook, row: Int) -> Text {
+  var terms = List<Text>()
+  for column, clue in notebook.survey.clues[row] {
+    if clue != :boulder {
+      terms.push(figure(notebook.reading(Spot { row, column }).carried))
+    }
+  }
+
+  sign = if tally(notebook, row).balance is :short | :over { "≠" } else { "=" }
+  "Row {row_letter(row)}: {terms.join(" + ")} {sign} {notebook.survey.flow}"
 }

@@ -82,6 +82,14 @@ pub fn fill(pen: Pen, color: Str) {
   pen.fill()
 }
 
+// Fills the path with colors that fade into each other, from `top` down to `bottom`.
+pub fn fill_fading(pen: Pen, top: F64, bottom: F64, colors: [Str]) {
+  fade = pen.create_linear_gradient(0, top, 0, bottom)
+  for at, color in colors { fade.add_color_stop(F64(at) / F64(colors.size - 1), color) }
+  pen.fill_style = fade
+  pen.fill()
+}
+
 pub fn stroke(pen: Pen, color: Str, width: F64) {
   pen.stroke_style = color
   pen.line_width = width
