@@ -1,8 +1,9 @@
 // The cross section of the selected row.
 import browser
+import ./drawing/dipper { Pose, draw_dipper }
 import ./drawing/pen { Frame }
 import ./drawing/plan { stream_of }
-import ./drawing/profile { Profile }
+import ./drawing/profile { Profile, bank_top }
 import ./drawing/section { Section, caption_height }
 import ./drawing/valley { draw_valley }
 import ./frames { next_moment }
@@ -59,5 +60,6 @@ fn paint_section(canvas: HTMLCanvasElement) {
     profile = Profile(game.book, @row, step)
     section = Section { area, width: @width, step, row: @row, profile, seconds }
     section.draw(pen, game.book)
+    draw_dipper(pen, Pose { x: -50.0, y: bank_top }, seconds)
   }
 }

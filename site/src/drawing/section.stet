@@ -28,6 +28,7 @@ pub fn Section.draw(self, pen: Pen, notebook: Notebook) {
   }
 
   @draw_ground(pen)
+  @draw_buried_stones(pen)
   @draw_bank(pen, -34.0, @area.left)
   @draw_bank(pen, @width + 34.0, @area.right)
   for column, clue in notebook.survey.clues[@row] {
@@ -136,8 +137,19 @@ fn Section.draw_ground(self, pen: Pen) {
   }
 }
 
+fn Section.draw_buried_stones(self, pen: Pen) {
+  for stone in 0..110 {
+    x = blend(@area.left, @area.right, noise(stone, 5))
+    y = @area.bottom * noise(stone, 6)
+    if y < max(@profile.floor_at(x - 12.0), @profile.floor_at(x + 12.0)) + 14.0 { continue }
+    size = blend(3.0, 11.0, noise(stone, 7))
+    color = if stone % 3 == 0 { "#00000018" } else { "#ffe9c018" }
+    oval(pen, color, x, y, size, size * 0.6, turn: noise(stone, 8) - 0.5)
+  }
+}
+
 fn Section.draw_bank(self, pen: Pen, brink: F64, edge: F64) {
-  root = brink + (if edge < brink { -56.0 } else { 56.0 })
+  root = brink + (if edge < brink { -72.0 } else { 72.0 })
   for frond in 0..6 {
     pen.save()
     pen.translate(root, bank_top + 4.0)
