@@ -28,6 +28,8 @@ main {
   padding: 12px 16px 16px;
 }
 
+main.finished { grid-template-columns: minmax(0, 4fr) minmax(420px, 7fr) }
+
 main > header {
   grid-area: header;
   display: flex;

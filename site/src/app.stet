@@ -3,16 +3,17 @@ import icons { Icon }
 import ./board { Board }
 import ./cutaway { Cutaway }
 import ./desk { Desk }
+import ./finale { Finale }
 import ./game
 import ./keyboard
 import ./reaches { ReachDialog }
 
 view Page() {
-  <main class="light" on.keydown={keyboard.press(event)}>
+  <main class="light" class.finished={game.is_done} on.keydown={keyboard.press(event)}>
     <Header/>
     <Board/>
     <Cutaway/>
-    <Desk/>
+    if game.is_done { <Finale/> } else { <Desk/> }
   </main>
 }
 

@@ -1,9 +1,10 @@
 // The river from above. Canvases draw it, under a clear button for each cell, which serves the
 // pointer, the keyboard and screen readers. CSS places the buttons, and the drawing follows them.
 import browser
+import ./crossing
 import ./drawing/banks { Stream, draw_banks }
 import ./drawing/pen { Frame }
-import ./drawing/plan { draw_plan, stream_of }
+import ./drawing/plan { draw_plan, draw_walker, stream_of }
 import ./frames { next_moment }
 import ./game
 import ./rules/grid { spots }
@@ -67,6 +68,8 @@ fn paint_plan(canvas: HTMLCanvasElement) {
     seconds = await next_moment()
     frame = measure(canvas, stream_of(game.book.survey)) else continue
     pen = frame.begin(canvas) else return
-    draw_plan(pen, frame.area(), game.book, game.selected, seconds)
+    selected = if crossing.bird is none { some(game.selected) } else { none }
+    draw_plan(pen, frame.area(), game.book, selected, seconds)
+    if crossing.bird is some(bird) { draw_walker(pen, stream_of(game.book.survey), bird, seconds) }
   }
 }

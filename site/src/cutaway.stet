@@ -1,9 +1,10 @@
-// The cross section of the selected row.
+// The cross section of the selected row, or of the one that the dipper is crossing.
 import browser
-import ./drawing/dipper { Pose, draw_dipper }
-import ./drawing/pen { Frame }
+import ./crossing
+import ./drawing/dipper { Gait, Pose, draw_dipper }
+import ./drawing/pen { Frame, cell_size }
 import ./drawing/plan { stream_of }
-import ./drawing/profile { Profile, bank_top }
+import ./drawing/profile { Profile, bank_top, ease }
 import ./drawing/section { Section, caption_height }
 import ./drawing/valley { draw_valley }
 import ./frames { next_moment }
@@ -14,7 +15,7 @@ const bank_width = 100.0
 const least_height = 250.0
 
 live width = stream_of(game.book.survey).width
-live row = game.selected.row
+live row = crossing.bird?.row else game.selected.row
 
 pub view Cutaway() {
   <figure class="picture" aria-label="Cross section">
@@ -57,9 +58,43 @@ fn paint_section(canvas: HTMLCanvasElement) {
     pen = frame.begin(canvas) else return
     area = frame.area()
     step = (area.bottom - caption_height) / F64(game.book.survey.limit)
-    profile = Profile(game.book, @row, step)
+    profile = shape_of_bed(step)
     section = Section { area, width: @width, step, row: @row, profile, seconds }
     section.draw(pen, game.book)
-    draw_dipper(pen, Pose { x: -50.0, y: bank_top }, seconds)
+    draw_dipper(pen, pose_on(profile), seconds)
   }
+}
+
+// While the bird steps downstream, one row's bed turns into the next.
+fn shape_of_bed(step: F64) -> Profile {
+  here = Profile(game.book, @row, step)
+  arrival = crossing.bird?.arrival else 1.0
+  if @row == 0 or arrival >= 1.0 { return here }
+  Profile(game.book, @row - 1, step).toward(here, ease(arrival, 0.0, 1.0))
+}
+
+fn pose_on(bed: Profile) -> Pose {
+  bird = crossing.bird else return perch()
+  x = bird.across * cell_size
+  facing = if bird.heads_right { 1.0 } else { -1.0 }
+  slope = facing * (bed.path_at(x + 12.0) - bed.path_at(x - 12.0)) / 24.0
+  gait: Gait = if bird.arrival < 1.0 {
+    :standing
+  } else if slope.abs() > 1.2 {
+    :swimming
+  } else {
+    :walking
+  }
+
+  Pose { x, y: bed.path_at(x), facing, tilt: 0.7 * slope.atan(), gait }
+}
+
+// The bird waits where its crossing will begin, and afterward sings where it ended.
+fn perch() -> Pose {
+  gait: Gait = if game.is_done { :singing } else { :standing }
+  if game.is_done and game.reach.rows % 2 == 1 {
+    return Pose { x: @width + cell_size / 2.0, y: bank_top, facing: -1.0, gait }
+  }
+
+  Pose { x: -cell_size / 2.0, y: bank_top, gait }
 }

@@ -129,7 +129,7 @@ pub fn step_forward() {
 
 fn take_step(changed: Entries) {
   @aside = none
-  if changed == @book.entries { return }
+  if @is_done or changed == @book.entries { return }
   @history.record(@book.entries)
   keep(changed)
 }
@@ -143,5 +143,6 @@ fn keep(changed: Entries) {
   }
 
   @journal.change(it => it.reaches[place] = copy progress)
+  if progress.is_finished { @history.clear() }
   @aside = none
 }

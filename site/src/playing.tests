@@ -36,3 +36,14 @@ pub fn go_to(tab: BrowserTab, reach: Str) {
   tab.click(css("#reach"))
   tab.click(css("#reach-{reach}"))
 }
+
+// Fills in the first survey, all but C3.
+pub fn nearly_finish(tab: BrowserTab) {
+  select(tab, "A1")
+  press_keys(tab, "3 4 right 2 1 down 3 3 right 2 down left 2 2 left 1 1")
+}
+
+pub fn finish(tab: BrowserTab) {
+  nearly_finish(tab)
+  pick(tab, "C3", 3, 4)
+}

@@ -3,10 +3,12 @@ import browser
 import math { pi }
 import ./banks { Stream }
 import ./cells { draw_boulder, draw_current, draw_figures, draw_water }
+import ./dipper { Pose, draw_dipper }
 import ./pen {
   Area, Pen, alarm, blend, cell_size, fill, fraction, gold, ink, line, noise, oval, paper, stroke,
   trace, trace_box, write,
 }
+import ../route { Whereabouts }
 import ../rules/checking { Balance, Tally, tally, too_steep }
 import ../rules/grid { Spot, spots }
 import ../rules/notebook { Notebook }
@@ -43,6 +45,20 @@ pub fn draw_plan(pen: Pen, area: Area, notebook: Notebook, selected: Spot?, seco
   }
 
   draw_flow_sign(pen, survey.flow, stream.width / 2.0)
+}
+
+// Outlines the row that the dipper is crossing, and shows how far it has got.
+pub fn draw_walker(pen: Pen, stream: Stream, bird: Whereabouts, seconds: F64) {
+  y = blend(middle(max(bird.row - 1, 0)), middle(bird.row), bird.arrival)
+  trace_box(pen, stream.width / 2.0, y, stream.width, cell_size, 8.0)
+  stroke(pen, gold, 4.0)
+  facing = if bird.heads_right { 1.0 } else { -1.0 }
+  x = (bird.across * cell_size).clamp(0.0, stream.width)
+  pen.save()
+  pen.translate(x, y + 24.0)
+  pen.scale(0.85, 0.85)
+  draw_dipper(pen, Pose { x: 0.0, y: 0.0, facing, gait: :walking }, seconds)
+  pen.restore()
 }
 
 fn draw_selection(pen: Pen, spot: Spot) {

@@ -46,6 +46,24 @@ pub fn Profile.floor_at(self, x: F64) -> F64 {
   blend(left.floor, right.floor, ease(share, 0.22, 0.78))
 }
 
+// The y of the dipper's feet. It walks on the bed, but swims clear of a bank's or a boulder's side.
+pub fn Profile.path_at(self, x: F64) -> F64 {
+  (left, right, share) = @around(x)
+  dive = if left.top() < 0.0 { 0.2 } else { 0.0 }
+  climb = if right.top() < 0.0 { 0.2 } else { 0.0 }
+  blend(left.top(), right.top(), ease(share, 0.22 - climb, 0.78 + dive))
+}
+
+// A profile that's part of the way from this one to the next.
+pub fn Profile.toward(self, next: Profile, share: F64) -> Profile {
+  stations = List.filled_by(@stations.size, at => Station {
+    floor: blend(@stations[at].floor, next.stations[at].floor, share),
+    rock: blend(@stations[at].rock, next.stations[at].rock, share),
+  })
+
+  Profile { stations }
+}
+
 // Rises smoothly from 0 to 1 as `share` goes from `from` to `to`.
 pub fn ease(share: F64, from: F64, to: F64) -> F64 {
   part = ((share - from) / (to - from)).clamp(0.0, 1.0)

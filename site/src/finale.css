@@ -1,0 +1,5 @@
+section.sheet { display: grid; gap: 8px; padding: 16px 20px }
+
+h2 { font: italic 700 1.6rem var(--font-heading); outline: none }
+
+p { font-size: 0.95rem }

@@ -1,0 +1,33 @@
+// What takes the desk's place once a survey is finished.
+import icons { Icon }
+import ./crossing
+import ./game
+import ./keyboard { focus_selection }
+import ./rules/reach { Reach }
+
+pub view Finale() {
+  <section class="sheet" aria-label="Finished">
+    <h2 tabindex="-1" autofocus>"{game.reach.title} is surveyed"</h2>
+    <p>
+      "All {game.reach.rows} cross sections carry exactly {game.book.survey.flow}, and the bed is gentle enough for a dipper to walk."
+    </p>
+    <div class="row">
+      if Reach.all.get(Int(game.reach) + 1) is some(next) {
+        <button class="primary" on.click={move_on(event, next)}>
+          "On to {next.title}" <Icon name={icons.arrow_right}/>
+        </button>
+      }
+      <button on.click={move_on(event, game.reach)}>"Another survey here"</button>
+      <button class="ghost" on.click={crossing.set_out()}>
+        <Icon name={icons.play}/>"Watch the crossing"
+      </button>
+    </div>
+  </section>
+}
+
+// These buttons appear where the table was, so a double click on the last pair can land on one.
+fn move_on(event: PointerEvent, reach: Reach) {
+  if event.click_count > 1 { return }
+  game.travel(reach)
+  focus_selection()
+}

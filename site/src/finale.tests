@@ -1,0 +1,70 @@
+import test_tabs { BrowserTab, css, open_tab, wait }
+import ./playing { cell, finish, nearly_finish, pick, press_keys, select }
+
+with test_tabs
+
+fn caption(tab: BrowserTab) -> Text { tab.texts(css("figcaption")).join("") }
+
+test "only the right pair, the right way round, finishes the survey" {
+  tab = open_tab("/")
+  nearly_finish(tab)
+  pick(tab, "C3", 4, 3)
+  expect not tab.is_visible("The Spring is surveyed")
+  pick(tab, "C3", 3, 4)
+  expect tab.is_visible("The Spring is surveyed")
+  expect tab.has_text(css(".sheet"), "All 3 cross sections carry exactly 17,")
+}
+
+test "a finished survey can't be spoiled by a stray key, and is still there after a reload" {
+  tab = open_tab("/")
+  finish(tab)
+  press_keys(tab, "4 backspace ctrl+z h")
+  tab.reload()
+  expect cell(tab, "C3") == "depth 3, speed 4, carries 12"
+  expect tab.is_visible("The Spring is surveyed")
+}
+
+test "the dipper crosses each row in turn, and again when it's asked" {
+  tab = open_tab("/")
+  tab.set_frame_rate(4)
+  finish(tab)
+  for row in ["Row A: 12 + 2 + 3 = 17", "Row B: 9 + 8 = 17", "Row C: 1 + 4 + 12 = 17"] {
+    expect caption(tab) == row
+    wait(6s)
+  }
+
+  select(tab, "B2")
+  expect caption(tab).starts_with("Row B")
+  tab.click("Watch the crossing")
+  expect caption(tab).starts_with("Row A")
+}
+
+test "moving on in the middle of the crossing ends it, and the survey counts once" {
+  tab = open_tab("/")
+  finish(tab)
+  tab.click("On to Alder Beck")
+  select(tab, "D1")
+  expect tab.is_visible("Alder Beck, no. 1") and caption(tab).starts_with("Row D")
+  tab.click(css("#reach"))
+  expect tab.texts(css(".badge")) == ["1 finished"]
+  tab.click(css("#reach-spring"))
+  tab.click("The Spring, no. 2")
+  expect tab.texts(css(".badge")) == ["1 finished"]
+}
+
+test "another survey in the same reach is a new one, with a clean notebook" {
+  tab = open_tab("/")
+  finish(tab)
+  tab.click("Another survey here")
+  expect tab.is_visible("The Spring, no. 2") and cell(tab, "A1") == "depth 2"
+  expect tab.is_disabled("Undo") and tab.is_disabled("Start over")
+}
+
+test "with reduced motion, the dipper waits to be asked" {
+  tab = open_tab("/")
+  tab.set_reduced_motion(true)
+  finish(tab)
+  expect caption(tab).starts_with("Row C")
+  tab.click("Watch the crossing")
+  expect caption(tab).starts_with("Row A")
+}
