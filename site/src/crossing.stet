@@ -2,6 +2,7 @@
 import ./frames { prefers_stillness }
 import ./game
 import ./route { Whereabouts, total_seconds, whereabouts }
+import ./rules/grid { Spot }
 
 // How long the bird has been on its way, if it is.
 var seconds: F64? = none
@@ -26,6 +27,8 @@ pub action set_out() {
     last_frame = now
   }
 
+  // The picture stays on the row where the bird has come ashore.
+  if @bird is some(arrived) { game.select(Spot { ..game.selected, row: arrived.row }) }
   @seconds = none
 }
 

@@ -16,6 +16,7 @@ const least_height = 250.0
 
 live width = stream_of(game.book.survey).width
 live row = crossing.bird?.row else game.selected.row
+live column = crossing.bird?.column() else game.selected.column
 
 pub view Cutaway() {
   <figure class="picture" aria-label="Cross section">
@@ -59,7 +60,16 @@ fn paint_section(canvas: HTMLCanvasElement) {
     area = frame.area()
     step = (area.bottom - caption_height) / F64(game.book.survey.limit)
     profile = shape_of_bed(step)
-    section = Section { area, width: @width, step, row: @row, profile, seconds }
+    section = Section {
+      area,
+      width: @width,
+      step,
+      row: @row,
+      lit_column: @column,
+      profile,
+      seconds,
+    }
+
     section.draw(pen, game.book)
     draw_dipper(pen, pose_on(profile), seconds)
   }

@@ -12,8 +12,8 @@ test "the caption adds up the selected row" {
   expect tab.texts(css("figcaption")) == ["Row B: 9 + 12 ≠ 17"]
 }
 
-// Sounds the picture of a row of the Spring, by counting how many of its four levels are blue under
-// each cell. The picture is five cells wide, with its banks.
+// Sounds the picture of a row of the Spring, by counting how many of its four levels are blue or
+// weedy under each cell. The picture is five cells wide, with its banks.
 fn drawn_depths(tab: BrowserTab) -> List<Int> {
   wait(50ms)
   box = tab.bounding_box(css("#section"))
@@ -21,7 +21,7 @@ fn drawn_depths(tab: BrowserTab) -> List<Int> {
   step = (box.height - surface - box.width * 0.08) / 4.0
   [0.3, 0.5, 0.7].map(across => [0.6, 1.6, 2.6, 3.6].count(level => {
     color = tab.color_at(css("#section"), box.width * across, surface + level * step)
-    color.b > color.r + 20
+    color.g > color.r + 20
   }))
 }
 

@@ -28,11 +28,13 @@ test "the dipper crosses each row in turn, and again when it's asked" {
   tab = open_tab("/")
   tab.set_frame_rate(4)
   finish(tab)
+  select(tab, "A1")
   for row in ["Row A: 12 + 2 + 3 = 17", "Row B: 9 + 8 = 17", "Row C: 1 + 4 + 12 = 17"] {
     expect caption(tab) == row
     wait(6s)
   }
 
+  expect caption(tab).starts_with("Row C")
   select(tab, "B2")
   expect caption(tab).starts_with("Row B")
   tab.click("Watch the crossing")

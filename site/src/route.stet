@@ -8,6 +8,11 @@ const seconds_on_bank = 0.9
 // `arrival` rises from 0 to 1 as the bird steps down from the row before.
 pub data Whereabouts { row: Int, across: F64, heads_right: Bool, arrival: F64 }
 
+// On a bank, this is just outside the grid.
+pub fn Whereabouts.column(self) -> Int {
+  @across.floor().to_int() else panic("the bird is nowhere")
+}
+
 fn row_seconds(columns: Int) -> F64 { seconds_on_bank + F64(columns + 1) * seconds_per_cell }
 
 pub fn total_seconds(rows: Int, columns: Int) -> F64 { F64(rows) * row_seconds(columns) }

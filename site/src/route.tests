@@ -2,7 +2,7 @@ test "the dipper walks over every cell once, to and fro" {
   var visited = List<(Int, Int)>()
   for tick in 0..400 {
     here = whereabouts(3, 2, F64(tick) / 10.0)
-    cell = (here.row, here.across.floor().to_int_clamped(-9, 9))
+    cell = (here.row, here.column())
     if 0 <= cell.1 < 2 and visited.last() != cell { visited.push(cell) }
   }
 

@@ -16,6 +16,7 @@ pub fn draw_dipper(pen: Pen, pose: Pose, seconds: F64) {
   if pose.gait == :singing { draw_song(pen, pose.facing, seconds) }
   pen.scale(pose.facing, 1.0)
   draw_bubbles(pen, -pose.y, seconds)
+  pen.scale(0.85, 0.85)
   pen.rotate(pose.tilt)
   draw_legs(pen, pose.gait, seconds)
   pen.translate(0.0, dip(pose.gait, seconds))

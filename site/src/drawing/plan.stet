@@ -56,7 +56,6 @@ pub fn draw_walker(pen: Pen, stream: Stream, bird: Whereabouts, seconds: F64) {
   x = (bird.across * cell_size).clamp(0.0, stream.width)
   pen.save()
   pen.translate(x, y + 24.0)
-  pen.scale(0.85, 0.85)
   draw_dipper(pen, Pose { x: 0.0, y: 0.0, facing, gait: :walking }, seconds)
   pen.restore()
 }

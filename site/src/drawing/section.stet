@@ -3,8 +3,8 @@ import browser
 import math { pi }
 import ./banks { draw_frond }
 import ./pen {
-  Area, Pen, blend, cell_size, fill, fill_fading, fraction, ink, line, noise, oval, paper, stroke,
-  trace, trace_blob, trace_box, write,
+  Area, Pen, blend, cell_size, fill, fill_fading, fraction, gold, ink, line, noise, oval, paper,
+  stroke, trace, trace_blob, trace_box, write,
 }
 import ./plan { middle }
 import ./profile { Profile, Station, bank_top }
@@ -15,13 +15,23 @@ import ../wording
 // The strip of gravel under the deepest water, where the figures are written.
 pub const caption_height = 40.0
 
-pub data Section { area: Area, width: F64, step: F64, row: Int, profile: Profile, seconds: F64 }
+// The figures of `lit_column` are picked out in gold.
+pub data Section {
+  area: Area,
+  width: F64,
+  step: F64,
+  row: Int,
+  lit_column: Int,
+  profile: Profile,
+  seconds: F64,
+}
 
 pub fn Section.draw(self, pen: Pen, notebook: Notebook) {
   @draw_water(pen, notebook.survey.limit)
   for column, station in @profile.stations {
     if notebook.reading(Spot { row: @row, column }).speed is some(speed) {
       @draw_drift(pen, column, speed)
+      @draw_weeds(pen, column, speed)
     }
 
     if station.rock > 0.0 { draw_rock(pen, middle(column), station) }
@@ -32,10 +42,38 @@ pub fn Section.draw(self, pen: Pen, notebook: Notebook) {
   @draw_bank(pen, -34.0, @area.left)
   @draw_bank(pen, @width + 34.0, @area.right)
   for column, clue in notebook.survey.clues[@row] {
-    if clue == :boulder { continue }
-    reading = notebook.reading(Spot { row: @row, column })
-    if reading.depth is none { @draw_unsounded(pen, middle(column), notebook.survey.limit) }
-    write(pen, wording.sum(reading), paper, middle(column), @area.bottom - 17.0, 17.0)
+    if clue != :boulder { @draw_reading(pen, notebook, column) }
+  }
+}
+
+fn Section.draw_reading(self, pen: Pen, notebook: Notebook, column: Int) {
+  reading = notebook.reading(Spot { row: @row, column })
+  limit = notebook.survey.limit
+  if reading.depth is none { @draw_unsounded(pen, middle(column), limit) }
+  y = F64(reading.depth else limit) * @step + 25.0
+  write(
+    pen,
+    wording.sum(reading),
+    if column == @lit_column { gold } else { paper },
+    middle(column),
+    y,
+    16.0,
+  )
+}
+
+fn Section.draw_weeds(self, pen: Pen, column: Int, speed: Int) {
+  clump = middle(column) + blend(-24.0, 24.0, noise(column, 90))
+  for blade in 0..6 {
+    x = clump + F64(blade) * 2.5 - 6.0
+    foot = @profile.floor_at(x) + 3.0
+    height = min(foot * 0.7, 44.0) * blend(0.5, 1.0, noise(column, blade))
+    stem = List.filled_by(7, at => {
+      rise = F64(at) / 6.0
+      sway = 3.5 * (rise * 4.0 - @seconds * F64(speed) * 0.7 + F64(blade)).sin()
+      (x + rise * (sway + F64(blade) * 3.0 - 7.5), foot - rise * height)
+    })
+
+    line(pen, "hsl(140 45% {28 + blade % 3 * 7}% / 0.85)", 2.2, stem)
   }
 }
 
