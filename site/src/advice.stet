@@ -1,17 +1,25 @@
 // What the notebook says about the selected cell.
-import ./rules/checking { tally, too_steep }
-import ./rules/grid { Spot }
+import ./rules/checking { tally, too_steep, unfilled }
+import ./rules/grid { Spot, spots }
 import ./rules/notebook { Entry, Notebook }
 import ./rules/survey { Clue, Survey }
 import ./wording { cell_name, row_letter }
 
 pub fn about_cell(notebook: Notebook, spot: Spot) -> Text {
-  broken_law(notebook, spot) else about_clue(notebook.survey.clue(spot))
+  if broken_law(notebook, spot) is some(complaint) { return complaint }
+  to_fill = unfilled(notebook).size
+  if to_fill == 0 {
+    complaints = spots(notebook.survey.clues).filter_map(other => broken_law(notebook, other))
+    if complaints.first() is some(complaint) { return "Nearly there. {complaint}" }
+  }
+
+  :ink(pair) = notebook.entry(spot) else return about_clue(notebook.survey.clue(spot))
+  "Depth {pair.depth} × speed {pair.speed} carries {pair.carried()}. {to_fill.with_noun("cell", "cells")} to go."
 }
 
 fn broken_law(notebook: Notebook, spot: Spot) -> Text? {
   if too_steep(notebook, spot).first() is some(other) {
-    return "The step to {cell_name(other)} is too steep. Neighboring depths differ by at most 1."
+    return "{cell_name(spot)} and {cell_name(other)} are neighbors, so their depths can differ by at most 1."
   }
 
   count = tally(notebook, spot.row)

@@ -35,7 +35,7 @@ test "a step that's too steep is marked on both sides, until it's erased" {
   pick(tab, "A1", 4, 3)
   expect cell(tab, "A1") == "depth 4, speed 3, carries 12, too steep beside A2"
   expect cell(tab, "A2") == "depth 2, speed 1, carries 2, too steep beside A1"
-  expect said(tab).starts_with("The step to A2 is too steep.")
+  expect said(tab) == "A1 and A2 are neighbors, so their depths can differ by at most 1."
   tab.click("Erase")
   expect cell(tab, "A1") == "carries 12"
   expect cell(tab, "A2") == "depth 2, speed 1, carries 2"
