@@ -5,6 +5,7 @@ with test_tabs
 
 test "the caption adds up the selected row" {
   tab = open_tab("/")
+  select(tab, "A1")
   expect tab.texts(css("figcaption")) == ["Row A: 12 + 2 + 3 = 17"]
   select(tab, "B3")
   expect tab.texts(css("figcaption")) == ["Row B: 9 + ? = 17"]
@@ -27,6 +28,7 @@ fn drawn_depths(tab: BrowserTab) -> List<Int> {
 
 test "the bed is drawn at the depths in the notebook, right or wrong" {
   tab = open_tab("/")
+  select(tab, "A1")
   expect drawn_depths(tab) == [0, 0, 1]
   pick(tab, "A1", 4, 3)
   pick(tab, "A2", 2, 1)

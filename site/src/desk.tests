@@ -11,6 +11,7 @@ test "picking a pair fills the cell and moves its row's gauge" {
   expect said(tab) == "Row B carries 13, which is 4 short of 17."
   pick(tab, "B3", 2, 4)
   expect gauges(tab)[1] == "Row B carries 17 exactly"
+  expect said(tab) == "Depth 2 × speed 4 carries 8. 6 cells to go."
   pick(tab, "C2", 2, 3)
   expect gauges(tab)[2] == "Row C carries 19, too much"
   expect said(tab) == "Row C carries 19, which is 2 more than 17."
@@ -18,6 +19,7 @@ test "picking a pair fills the cell and moves its row's gauge" {
 
 test "the table only offers pairs that fit the scrap" {
   tab = open_tab("/")
+  select(tab, "A1")
   expect tab.texts(css(".pair:enabled")) == ["12", "12"]
   select(tab, "B3")
   expect tab.texts(css(".pair:enabled")) == ["4", "8", "12", "16"]
@@ -58,6 +60,7 @@ test "pencil marks are toggled, and never count toward a row" {
 
 test "Undo and Redo go a step at a time, and a double click is one step" {
   tab = open_tab("/")
+  select(tab, "A1")
   tab.click("Only the depth, 3")
   tab.double_click(pair_button(3, 4))
   tab.click("Undo")

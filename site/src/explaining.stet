@@ -1,4 +1,5 @@
 // Puts a hint into words.
+import ./rules/grid { Spot }
 import ./rules/hint { Hint, Reason, Step }
 import ./rules/notebook { Notebook }
 import ./rules/river { Pair }
@@ -19,7 +20,7 @@ pub fn explain(hint: Hint, notebook: Notebook) -> Text {
   sentences = [
     opening(step, notebook),
     about_neighbors(step.reasons),
-    about_row(step.reasons),
+    about_row(step, notebook),
     conclusion(step),
   ]
   sentences.filter(sentence => not sentence.is_empty()).join(" ")
@@ -47,13 +48,24 @@ fn about_neighbors(reasons: [Reason]) -> Text {
   if facts.is_empty() { "" } else { "Next to it, {series(facts, "and")}." }
 }
 
-fn about_row(reasons: [Reason]) -> Text {
-  some(:row_total(remainder, partners)) = reasons.last() else return ""
-  if partners.is_empty() {
-    return "The rest of the row leaves {remainder} for this cell."
+fn about_row(step: Step, notebook: Notebook) -> Text {
+  some(:row_total(remainder, partners)) = step.reasons.last() else return ""
+
+  // The gauge leaves out pencil marks, so name any product that's known only from those.
+  var text = ""
+  for column in 0..notebook.survey.clues[step.spot.row].size {
+    other = Spot { ..step.spot, column }
+    if other == step.spot or partners.has(other) { continue }
+    if notebook.reading(other).carried is none and notebook.entry(other) is :pencil(marks) {
+      text.add("{cell_name(other)} will carry {marks[0].carried()}. ")
+    }
   }
 
-  "It has to share {remainder} with {series(partners.map(cell_name), "and")}."
+  if partners.is_empty() {
+    return "{text}The rest of the row leaves {remainder} for this cell."
+  }
+
+  "{text}This cell has to share {remainder} with {series(partners.map(cell_name), "and")}."
 }
 
 fn conclusion(step: Step) -> Text {

@@ -1,7 +1,7 @@
 import test_tabs { css, open_tab }
 import ./playing { cell, pick, said, select }
 import ./rules/hint { find_hint }
-import ./rules/samples { brook_puzzle, brook_survey }
+import ./rules/samples { at, brook_puzzle, brook_survey, pair }
 
 test "the brook's hints give its reasoning, easiest first" {
   var notebook = Notebook(brook_survey()), told = List<Text>()
@@ -13,13 +13,22 @@ test "the brook's hints give its reasoning, easiest first" {
   expect told == [
     "A2: With factors up to 4, 6 can only be 2×3 or 3×2. Next to it, A1 is 1 deep. So it’s 2×3.",
     "A3: This scrap was lost. Next to it, A2 is 2 deep. The rest of the row leaves 12 for this cell. So it’s 3×4.",
-    "B1: This cell is 2 deep. It has to share 20 with B3. So it’s 2×4.",
+    "B1: This cell is 2 deep. This cell has to share 20 with B3. So it’s 2×4.",
     "B3: This cell’s speed is 3. The rest of the row leaves 12 for this cell. So it’s 4×3.",
   ]
 }
 
+test "a product that only pencil marks give is named, since the gauge doesn't count it" {
+  var notebook = Notebook(brook_survey())
+  notebook.write(at(1, 2), :pencil([pair(4, 3)]))
+  step = Step { spot: at(1, 0), before: [], reasons: [:row_total(8, [])], after: [pair(2, 4)] }
+  expect about_row(step, notebook)
+    == "B3 will carry 12. The rest of the row leaves 8 for this cell."
+}
+
 test "a hint selects its cell, and only writes when it's asked to" with test_tabs {
   tab = open_tab("/")
+  select(tab, "A1")
   tab.click("Hint")
   expect tab.texts(css(".advice h2")) == ["B2"]
   expect said(tab) == "With factors up to 4, 9 can only be 3×3."

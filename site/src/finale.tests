@@ -1,5 +1,5 @@
 import test_tabs { BrowserTab, css, open_tab, wait }
-import ./playing { cell, finish, nearly_finish, pick, press_keys, select }
+import ./playing { cell, finish, nearly_finish, pick, press_keys, said, select }
 
 with test_tabs
 
@@ -10,6 +10,8 @@ test "only the right pair, the right way round, finishes the survey" {
   nearly_finish(tab)
   pick(tab, "C3", 4, 3)
   expect not tab.is_visible("The Spring is surveyed")
+  select(tab, "A1")
+  expect said(tab).starts_with("Nearly there. B3 and C3 are neighbors")
   pick(tab, "C3", 3, 4)
   expect tab.is_visible("The Spring is surveyed")
   expect tab.has_text(css(".sheet"), "All 3 cross sections carry exactly 17,")

@@ -1,7 +1,7 @@
 // The survey that's being played, and all that a player can do to it.
 import storage
 import extra/undo
-import ./rules/checking { is_finished, unfilled }
+import ./rules/checking { is_finished }
 import ./rules/grid { Spot, is_inside }
 import ./rules/hint { Hint, find_hint }
 import ./rules/journal { Journal, Progress }
@@ -18,12 +18,15 @@ live puzzle = set_puzzle(@reach, @number)
 pub live book = Notebook(@puzzle.survey, progress_in(@reach).entries)
 pub live is_done = is_finished(@book)
 
+live easiest_start = find_hint(@puzzle, Notebook(@puzzle.survey))?.spot()
+  else Spot { row: 0, column: 0 }
+
 // Another tab may move to a smaller reach, so the cell that was picked may not be there any more.
 var picked: Spot? = none
 
 pub live selected = match @picked {
   some(spot) if is_inside(@puzzle.answer, spot) => spot
-  else => first_to_fill()
+  else => @easiest_start
 }
 
 pub var is_pencilling = false
@@ -38,10 +41,6 @@ pub live can_undo = @history.can_undo()
 pub live can_redo = @history.can_redo()
 
 pub fn progress_in(place: Reach) -> Progress { @journal.value.progress(place) }
-
-fn first_to_fill() -> Spot {
-  unfilled(Notebook(@puzzle.survey)).first() else Spot { row: 0, column: 0 }
-}
 
 pub fn travel(place: Reach) {
   if place == @reach and not @is_done { return }

@@ -1,10 +1,11 @@
 import test_tabs { css, open_tab }
-import ./playing { cell, press_keys, said }
+import ./playing { cell, press_keys, said, select }
 
 with test_tabs
 
 test "digits fill in whatever is missing, depth first" {
   tab = open_tab("/")
+  select(tab, "A1")
   tab.press("3")
   expect cell(tab, "A1") == "depth 3, carries 12"
   press_keys(tab, "4 down right right 2")
@@ -18,6 +19,7 @@ test "digits fill in whatever is missing, depth first" {
 
 test "a digit that doesn't fit is refused, with the reason" {
   tab = open_tab("/")
+  select(tab, "A1")
   tab.press("6")
   expect said(tab) == "In this reach, depths and speeds only go up to 4."
   tab.press("2")
@@ -29,6 +31,7 @@ test "a digit that doesn't fit is refused, with the reason" {
 
 test "the arrows stop at the banks, and a boulder or a whole scrap can't be typed over" {
   tab = open_tab("/")
+  select(tab, "A1")
   press_keys(tab, "up left down 2 2 up right right right 2 2")
   expect tab.is_focused(css("#cell-A3"))
   expect cell(tab, "B1") == "boulder" and cell(tab, "A3") == "depth 1, speed 3, carries 3"
@@ -37,6 +40,7 @@ test "the arrows stop at the banks, and a boulder or a whole scrap can't be type
 
 test "a pencil mark takes two digits, and half of one doesn't follow the selection" {
   tab = open_tab("/")
+  select(tab, "A1")
   press_keys(tab, "p 4 3 3 4 3")
   expect said(tab) == "Pencilling in depth 3. Now type its speed."
   press_keys(tab, "right 2 1")

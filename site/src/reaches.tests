@@ -45,7 +45,7 @@ test "two tabs share one notebook, and neither can undo the other's work" {
   go_to(first, "gorge")
   select(first, "G6")
   go_to(second, "spring")
-  expect first.texts(css(".advice h2")) == ["A1"]
+  expect first.texts(css(".advice h2")) == ["B2"]
 }
 
 test "a damaged save gives a fresh start" {
