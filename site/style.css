@@ -4,6 +4,7 @@
 
 :root {
   --font-heading: "Iowan Old Style", Palatino, Georgia, "Times New Roman", serif;
+  --secondary: #e6dcc3;
   --ink: #17303a;
   --paper: #fffaf0;
   --depth-tint: #ffe08a;
@@ -37,10 +38,15 @@ main > header {
   align-items: center;
 }
 
-h1 { margin-inline-end: auto; font-size: 1.75rem; font-style: italic; letter-spacing: 0 }
+main > header > button { flex: none }
+
+hgroup { display: block; margin-inline-end: auto }
+hgroup p { margin: 0; color: #4d5c5c; font-size: 0.875rem }
+
+h1 { margin: 0; font-size: 1.75rem; font-style: italic; line-height: 1.1; letter-spacing: 0 }
 
 dialog { background: var(--paper); color: var(--ink) }
-dialog h2 { font-size: 1.5rem }
+dialog h2 { font: italic 700 1.5rem var(--font-heading) }
 
 .picture { position: relative; overflow: hidden; border-radius: var(--picture-radius) }
 .picture canvas { position: absolute; inset: 0; width: 100%; height: 100% }
@@ -51,4 +57,29 @@ dialog h2 { font-size: 1.5rem }
   border: 1px solid #ddd1b3;
   border-radius: var(--picture-radius);
   background: var(--paper);
+}
+
+/* In one column, the table stays next to the board, and the cross section waits below until the end. */
+@media (max-width: 640px), (max-width: 900px) and (orientation: portrait) {
+  main {
+    grid-template:
+      "header" auto
+      "board" max(100dvh - 425px, 330px)
+      "sheet" auto
+      "section" 58vw
+      / minmax(0, 1fr);
+    gap: 6px;
+    height: auto;
+    padding: 6px;
+  }
+
+  main.finished {
+    grid-template: "header" auto "section" 72vw "sheet" auto "board" 100vw / minmax(0, 1fr);
+  }
+
+  main > header { gap: 0 }
+  main > header > button { padding-inline: 9px }
+  #reach svg:first-child, hgroup p { display: none }
+  h1 { padding-inline: 4px; font-size: 1.05rem; line-height: 1 }
+  .sheet { padding: 4px 8px 6px }
 }

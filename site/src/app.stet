@@ -5,6 +5,7 @@ import ./cutaway { Cutaway }
 import ./desk { Desk }
 import ./finale { Finale }
 import ./game
+import ./help { HelpDialog }
 import ./keyboard
 import ./reaches { ReachDialog }
 
@@ -19,9 +20,15 @@ view Page() {
 
 view Header() {
   var is_choosing = false
+  var is_reading_rules = false
 
   <header>
-    <h1>"The Dipper’s River Survey"</h1>
+    <hgroup>
+      <h1>"The Dipper’s River Survey"</h1>
+      <p>
+        "Depth × speed is what a cell carries. Every row carries the same. Neighboring depths differ by at most 1."
+      </p>
+    </hgroup>
     <button id="reach" aria-haspopup="dialog" on.click={@is_choosing = true}>
       <Icon name={icons.map}/>
       "{game.reach.title}, no. {game.number}"
@@ -36,6 +43,11 @@ view Header() {
       <Icon name={icons.rotate_ccw}/>
       <span class="wide-only">"Start over"</span>
     </button>
+    <button class="ghost" aria-label="How to play" on.click={@is_reading_rules = true}>
+      <Icon name={icons.circle_question_mark}/>
+      <span class="wide-only">"How to play"</span>
+    </button>
   </header>
+  if @is_reading_rules { <HelpDialog on.close={@is_reading_rules = false}/> }
   if @is_choosing { <ReachDialog on.close={@is_choosing = false}/> }
 }

@@ -40,3 +40,13 @@ p { flex: 1; max-height: 100%; overflow-y: auto; font-size: 0.95rem; line-height
 .hint { margin-top: auto }
 .tools button { justify-content: start; touch-action: manipulation }
 .tools button[aria-pressed="true"] { background: var(--ink); color: white }
+
+@media (max-width: 640px) {
+  .desk { --table-height: 240px; grid-template-columns: minmax(0, 1fr); gap: 4px }
+  .advice { gap: 8px; height: 4.1rem; padding-bottom: 2px }
+  h2 { width: 2.3rem; height: 2.3rem; font-size: 0.9rem }
+  p { font-size: 0.8rem; line-height: 1.2 }
+  .tools { flex-direction: row; gap: 2px; width: auto; padding-top: 2px }
+  .tools button { flex: 1; flex-direction: column; gap: 1px; height: auto; padding: 4px 0; font-size: 0.72rem }
+  .hint { margin-top: 0 }
+}
