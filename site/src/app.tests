@@ -24,3 +24,10 @@ test "on a phone, the largest survey and its table are in view together" {
   pairs = tab.bounding_box(css(".pairs"))
   expect tab.bounding_box(css("#cells")).y >= 0.0 and pairs.y + pairs.height <= 800.0
 }
+
+test "random clicks, keys and reloads break nothing" {
+  set_time_limit(120s)
+  tab = open_tab("/")
+  tab.set_frame_rate(1)
+  tab.run_random_steps(60)
+}

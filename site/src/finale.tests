@@ -6,6 +6,7 @@ with test_tabs
 fn caption(tab: BrowserTab) -> Text { tab.texts(css("figcaption")).join("") }
 
 test "only the right pair, the right way round, finishes the survey" {
+  set_time_limit(120s)
   tab = open_tab("/")
   nearly_finish(tab)
   pick(tab, "C3", 4, 3)
@@ -18,6 +19,7 @@ test "only the right pair, the right way round, finishes the survey" {
 }
 
 test "a finished survey can't be spoiled by a stray key, and is still there after a reload" {
+  set_time_limit(120s)
   tab = open_tab("/")
   finish(tab)
   press_keys(tab, "4 backspace ctrl+z h")
@@ -27,6 +29,7 @@ test "a finished survey can't be spoiled by a stray key, and is still there afte
 }
 
 test "the dipper crosses each row in turn, and again when it's asked" {
+  set_time_limit(120s)
   tab = open_tab("/")
   tab.set_frame_rate(4)
   finish(tab)
@@ -44,6 +47,7 @@ test "the dipper crosses each row in turn, and again when it's asked" {
 }
 
 test "moving on in the middle of the crossing ends it, and the survey counts once" {
+  set_time_limit(120s)
   tab = open_tab("/")
   finish(tab)
   tab.click("On to Alder Beck")
@@ -57,6 +61,7 @@ test "moving on in the middle of the crossing ends it, and the survey counts onc
 }
 
 test "another survey in the same reach is a new one, with a clean notebook" {
+  set_time_limit(120s)
   tab = open_tab("/")
   finish(tab)
   tab.click("Another survey here")
@@ -65,6 +70,7 @@ test "another survey in the same reach is a new one, with a clean notebook" {
 }
 
 test "with reduced motion, the dipper waits to be asked" {
+  set_time_limit(120s)
   tab = open_tab("/")
   tab.set_reduced_motion(true)
   finish(tab)

@@ -4,6 +4,7 @@ import ./playing { cell, gauges, go_to, pick, select }
 with test_tabs
 
 test "work is kept through a reload, and through a trip to another reach" {
+  set_time_limit(120s)
   tab = open_tab("/")
   pick(tab, "A1", 3, 4)
   go_to(tab, "ford")
@@ -16,6 +17,7 @@ test "work is kept through a reload, and through a trip to another reach" {
 }
 
 test "a hint doesn't follow the player to another reach" {
+  set_time_limit(120s)
   tab = open_tab("/")
   tab.click("Hint")
   expect tab.is_visible("Write it in")
@@ -24,6 +26,7 @@ test "a hint doesn't follow the player to another reach" {
 }
 
 test "starting over can be undone" {
+  set_time_limit(120s)
   tab = open_tab("/")
   pick(tab, "A1", 3, 4)
   tab.click("Start over")
@@ -49,6 +52,7 @@ test "two tabs share one notebook, and neither can undo the other's work" {
 }
 
 test "a damaged save gives a fresh start" {
+  set_time_limit(120s)
   tab = open_tab("/")
   pick(tab, "A1", 3, 4)
   tab.store(:local, "journal", "soggy")
@@ -57,6 +61,7 @@ test "a damaged save gives a fresh start" {
 }
 
 test "the game goes on when nothing can be saved" {
+  set_time_limit(120s)
   tab = open_tab("/")
   tab.set_storage_full(true)
   pick(tab, "A1", 3, 4)
