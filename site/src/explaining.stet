@@ -41,11 +41,18 @@ fn about_neighbors(reasons: [Reason]) -> Text {
   var facts = List<Text>()
   for reason in reasons {
     if reason is :neighbor(spot, pairs) {
-      facts.push("{cell_name(spot)} is {depth_span(pairs)} deep")
+      facts.push("{cell_name(spot)} is {depths_of(pairs)} deep")
     }
   }
 
   if facts.is_empty() { "" } else { "Next to it, {series(facts, "and")}." }
+}
+
+// A gap in a neighbor's depths can be the whole reason, so only an unbroken run is shortened.
+fn depths_of(pairs: [Pair]) -> Text {
+  depths = List.filled_by(9, at => at + 1).filter(depth => pairs.any(pair => pair.depth == depth))
+  is_run = depths.size > 2 and depths[depths.size - 1] - depths[0] == depths.size - 1
+  if is_run { depth_span(pairs) } else { series(depths.map(depth => "{depth}"), "or") }
 }
 
 fn about_row(step: Step, notebook: Notebook) -> Text {

@@ -26,6 +26,11 @@ test "a product that only pencil marks give is named, since the gauge doesn't co
     == "B3 will carry 12. The rest of the row leaves 8 for this cell."
 }
 
+test "a neighbor's depths are only given as a range if none is missing" {
+  expect depths_of([pair(2, 6), pair(3, 4), pair(4, 3)]) == "2–4"
+  expect depths_of([pair(1, 6), pair(2, 3), pair(6, 1)]) == "1, 2 or 6"
+}
+
 test "a hint selects its cell, and only writes when it's asked to" with test_tabs {
   tab = open_tab("/")
   select(tab, "A1")
@@ -45,6 +50,7 @@ test "a hint points out a mistake, and can rub it out" with test_tabs {
   pick(tab, "C3", 4, 3)
   select(tab, "A1")
   tab.press("h")
+  expect tab.is_focused(css("#cell-C3"))
   expect said(tab).ends_with("what’s written here isn’t right.")
   tab.click("Rub it out")
   expect cell(tab, "C3") == "carries 12"

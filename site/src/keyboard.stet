@@ -34,7 +34,10 @@ pub fn press(event: KeyEvent) {
     }
     :swap_pen => game.set_pencilling(not game.is_pencilling)
     :erase => game.write(:blank)
-    :hint => game.ask_dipper()
+    :hint => {
+      game.ask_dipper()
+      focus_selection()
+    }
     :undo => game.step_back()
     :redo => game.step_forward()
   }
