@@ -4,7 +4,7 @@
 
 :root {
   --font-heading: "Iowan Old Style", Palatino, Georgia, "Times New Roman", serif;
-  --secondary: #e6dcc3;
+  --secondary: #eae0c8;
   --ink: #17303a;
   --paper: #fffaf0;
   --depth-tint: #ffe08a;

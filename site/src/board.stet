@@ -65,7 +65,7 @@ fn paint_banks(canvas: HTMLCanvasElement) {
 
 fn paint_plan(canvas: HTMLCanvasElement) {
   loop {
-    seconds = await next_moment()
+    seconds = await next_moment(crossing.bird is not none)
     frame = measure(canvas, stream_of(game.book.survey)) else continue
     pen = frame.begin(canvas) else return
     selected = if crossing.bird is none { some(game.selected) } else { none }

@@ -16,7 +16,7 @@ test "the first survey shows its scraps, and each row's total so far" {
 
 // Reads the plan of the Spring at some points, which are in hundredths of a cell from A1's corner.
 fn colors(tab: BrowserTab, points: [(Int, Int)]) -> List<TestColor> {
-  wait(20ms)
+  wait(50ms)
   canvas = tab.bounding_box(css("#plan"))
   cells = tab.bounding_box(css("#cells"))
   unit = cells.width / 300.0

@@ -54,7 +54,7 @@ fn paint_valley(canvas: HTMLCanvasElement) {
 
 fn paint_section(canvas: HTMLCanvasElement) {
   loop {
-    seconds = await next_moment()
+    seconds = await next_moment(crossing.bird is not none)
     frame = measure(canvas) else continue
     pen = frame.begin(canvas) else return
     area = frame.area()

@@ -125,7 +125,7 @@ fn draw_gauge(pen: Pen, count: Tally, flow: Int, x: F64, y: F64) {
   fill(pen, face)
   stroke(pen, paper, 1.5)
   write(pen, "{count.total}", color, x, y - 13.0, 24.0)
-  write(pen, wording.verdict(count, flow), color, x, y + 8.0, 14.0, style: "400")
+  write(pen, wording.verdict(count, flow), color, x, y + 8.0, 13.0, style: "400")
   filled = min(F64(count.total) / F64(flow), 1.0)
   line(pen, "{color}33", 4.0, [(x - 22.0, y + 22.0), (x + 22.0, y + 22.0)])
   if filled > 0.0 {
