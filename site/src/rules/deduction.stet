@@ -24,10 +24,6 @@ pub fn by_factoring(clue: Clue, limit: Measure) -> List<Cell> {
   if clue == :boulder { return [:boulder] }
   var cells = List<Cell>()
   for depth in 1..limit + 1 {
-    invariant every cell: Cell {
-      cells.has(cell) == (clue.allows(cell, limit) and cell is :water(pair) and pair.depth < depth)
-    }
-
     for speed in 1..limit + 1 {
       invariant every cell: Cell {
         is_tried = cell is :water(pair)
@@ -139,6 +135,7 @@ fn deduce(survey: Survey, max_unknowns: Int) -> Options {
 
   var options = survey.clues.map(row => row.map(clue => by_factoring(clue, survey.limit)))
   while sweep(survey, edit options, max_unknowns) {
+    // However many sweeps there are, every solution is still among the options.
     invariant every bed: Bed {
       if solves(bed, survey) { is_possible(bed, options) }
     }
@@ -155,10 +152,6 @@ fn sweep(survey: Survey, edit options: Options, max_unknowns: Int) -> Bool {
 
   var has_narrowed = false
   for spot in spots(options) {
-    invariant every bed: Bed {
-      if solves(bed, survey) and is_possible(bed, old options) { is_possible(bed, options) }
-    }
-
     count = options[spot.row][spot.column].size
     if count <= 1 { continue }
     remaining = narrow(survey, options, spot, max_unknowns)

@@ -35,10 +35,6 @@ pub fn spots<T>(grid: [List<T>]) -> List<Spot> {
 
   var found = List<Spot>()
   for row, cells in grid {
-    invariant every spot: Spot {
-      found.has(spot) == (is_inside(grid, spot) and spot.row < row)
-    }
-
     for column in 0..cells.size {
       invariant every spot: Spot {
         is_earlier = spot.row < row or (spot.row == row and spot.column < column)
