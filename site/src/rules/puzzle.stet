@@ -1,6 +1,6 @@
 // A survey that's fair to set. The page only ever shows one of these.
 import ./deduction { recovers }
-import ./grid { Spot }
+import ./grid { Spot, are_neighbors, is_inside }
 import ./river { Bed }
 import ./survey { Clue, Survey, solves }
 
@@ -29,4 +29,19 @@ pub fn Puzzle.try_clue(edit self, spot: Spot, clue: Clue) -> Bool {
   survey.clues[spot.row][spot.column] = clue
   self = Puzzle.of(survey, copy @answer, @max_unknowns) else return false
   true
+}
+
+// The two laws again in bare numbers, so that a slip in one of river.stet's helpers can't hide.
+pub proof fn keeps_the_laws(puzzle: Puzzle, a: Spot, b: Spot) {
+  claim every row in puzzle.answer {
+    row.sum(cell => if cell is :water(pair) { pair.depth * pair.speed } else { 0 })
+      == puzzle.survey.flow
+  }
+
+  claim if is_inside(puzzle.answer, a) and is_inside(puzzle.answer, b) and are_neighbors(a, b) {
+    match (puzzle.answer[a.row][a.column], puzzle.answer[b.row][b.column]) {
+      (:water(first), :water(second)) => -1 <= first.depth - second.depth <= 1
+      else => true
+    }
+  }
 }
