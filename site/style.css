@@ -4,6 +4,7 @@
 
 :root {
   --font-heading: "Iowan Old Style", Palatino, Georgia, "Times New Roman", serif;
+  --primary-text: #10555e;
   --secondary: #eae0c8;
   --ink: #17303a;
   --paper: #fffaf0;
