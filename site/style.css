@@ -4,8 +4,7 @@
 
 :root {
   --font-heading: "Iowan Old Style", Palatino, Georgia, "Times New Roman", serif;
-  --primary-text: #10555e;
-  --secondary: #eae0c8;
+  --secondary: light-dark(#f6e9c8, #221f18);
   --ink: #17303a;
   --paper: #fffaf0;
   --depth-tint: #ffe08a;
@@ -40,6 +39,7 @@ main > header {
 }
 
 main > header > button { flex: none }
+#reach { background: var(--paper); box-shadow: inset 0 0 0 1px #ddd1b3 }
 
 hgroup { display: block; margin-inline-end: auto }
 hgroup p { margin: 0; color: #4d5c5c; font-size: 0.875rem }
