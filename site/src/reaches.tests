@@ -1,5 +1,9 @@
-import test_tabs { css, open_tab }
+import test_tabs { css, open_blank_tab, open_tab }
 import ./playing { cell, gauges, go_to, pick, select }
+import ./rules/grid { spots }
+import ./rules/notebook { Notebook }
+import ./rules/setter { set_puzzle }
+import ./wording { cell_name, describe_cell }
 
 with test_tabs
 
@@ -67,4 +71,35 @@ test "the game goes on when nothing can be saved" {
   pick(tab, "A1", 3, 4)
   pick(tab, "A2", 2, 1)
   expect cell(tab, "A1") == "depth 3, speed 4, carries 12"
+}
+
+// The puzzles are pinned in setter.tests, which doesn't run the page's JavaScript.
+test "the browser sets the puzzles that are pinned" {
+  set_time_limit(120s)
+  tab = open_tab("/")
+  for reach in Reach.all {
+    go_to(tab, reach.name)
+    pinned = Notebook(set_puzzle(reach, 1).survey)
+    for spot in spots(pinned.survey.clues) {
+      expect tab.name_of(css("#cell-{cell_name(spot)}")) == describe_cell(pinned, spot)
+    }
+  }
+}
+
+const first_edition_save =
+  `{"reach":"gorge","reaches":[["spring",{"number":3,"entries":[],"is_finished":false}],`
+    + `["gorge",{"number":1,"is_finished":false,"entries":[`
+    + `[{"row":1,"column":4},{"ink":{"depth":5,"speed":5}}],[{"row":2,"column":2},{"depth":6}],`
+    + `[{"row":4,"column":5},{"pencil":[{"depth":6,"speed":7},{"depth":7,"speed":6}]}]]}]]}`
+
+test "a save from the first edition opens with all its work" {
+  set_time_limit(120s)
+  tab = open_blank_tab()
+  tab.store(:local, "journal", first_edition_save)
+  tab.visit("/")
+  expect cell(tab, "B5") == "depth 5, speed 5, carries 25"
+  expect cell(tab, "C3") == "depth 6"
+  expect cell(tab, "E6") == "carries 42, maybe 6×7 or 7×6"
+  tab.click("The Gorge, no. 1")
+  expect tab.texts(css(".badge")) == ["2 finished"]
 }

@@ -1,3 +1,5 @@
+import crc
+
 // A plain search that shares nothing with the deductions. It fills cells in reading order with a
 // (depth, speed), or (0, 0) for a boulder, and collects every way to reach the end.
 fn search(survey: Survey, edit filled: List<(Int, Int)>, edit found: List<List<(Int, Int)>>) {
@@ -56,4 +58,43 @@ test "any number gives a puzzle of its reach's size, with work to do" (reach: Re
   clues = rows.flat_map(row => row)
   expect clues.count(clue => clue == :boulder) == reach.boulders
   expect clues.count(clue => clue is :whole(_)) < clues.size - reach.boulders
+}
+
+fn scrap(clue: Clue) -> Text {
+  match clue {
+    :boulder => "#"
+    :whole(pair) => "{pair.depth}×{pair.speed}"
+    :depth(depth) => "{depth}×?"
+    :speed(speed) => "?×{speed}"
+    :carries(amount) => "{amount}"
+    :lost => "?"
+  }
+}
+
+// The scraps decide the answer, so this tells any two puzzles apart.
+fn sketch(reach: Reach, number: Int) -> Text {
+  survey = set_puzzle(reach, number).survey
+  rows = survey.clues.map(row => row.map(scrap).join(" "))
+  "{survey.flow} by factors to {survey.limit}: {rows.join(" / ")}"
+}
+
+fn checksum(reach: Reach) -> Text {
+  numbers = List.filled_by(20, at => at + 1) + [100, 1000, 100_000]
+  crc.crc32(0, numbers.map(number => sketch(reach, number)).join("\n")).hex(8)
+}
+
+// A save holds only a reach and a number. If either of these tables fails, then the change would
+// put different puzzles under players' saved work, so don't just copy in the new values.
+test sketch {
+  :spring, 1 => "17 by factors to 4: 12 2 1×3 / # 9 ?×4 / 1 ? 12"
+  :beck, 1   => "32 by factors to 5: 4×1 6 ? 6 / 3×5 # ? 2 / 4×1 15 8 1×? / 3×? 4×2 ?×3 #"
+}
+
+test checksum {
+  :spring => "49184403"
+  :beck   => "b70198a2"
+  :ford   => "b1db093e"
+  :mill   => "106b0937"
+  :pool   => "3f5af24e"
+  :gorge  => "74bb503c"
 }
