@@ -15,3 +15,13 @@ pub table Reach | title: Str | rows: Int | columns: Int | boulders: Int | limit:
 }
 
 pub Reach is Json
+
+// The most unknown products in a row that README.md and each reach's description warn of. It's
+// written out again so that a slip in the table can't hide.
+pub spec fn promised_unknowns(reach: Reach) -> Int {
+  match reach {
+    :spring | :beck => 1
+    :ford | :mill | :pool => 2
+    :gorge => 3
+  }
+}

@@ -3,7 +3,7 @@ import random { Rng }
 import ./carving { carve }
 import ./grid { spots }
 import ./puzzle { Puzzle }
-import ./reach { Reach }
+import ./reach { Reach, promised_unknowns }
 import ./river { Cell, Pair }
 import ./survey { Clue, Survey }
 
@@ -12,9 +12,18 @@ const max_attempts = 1000
 
 const draft_count = 5
 
+// A Puzzle is always recovered within its own `max_unknowns`, so this limits how hard it is.
+spec fn suits(puzzle: Puzzle, reach: Reach) -> Bool {
+  puzzle.max_unknowns == promised_unknowns(reach)
+    and puzzle.survey.limit == reach.limit
+    and 4 <= puzzle.survey.limit <= 8
+}
+
 // A reach's surveys are numbered, and each number gives everyone the same puzzle. Of a few drafts,
 // it's the one that gives away the fewest whole cells.
 pub fn set_puzzle(reach: Reach, number: Int) -> Puzzle {
+  claim suits(result, reach)
+
   var rng = random.stream(number, Int(reach))
   var best = draft(reach, edit rng)
   for _ in 1..draft_count {
@@ -30,6 +39,8 @@ fn count_giveaways(puzzle: Puzzle) -> Int {
 }
 
 fn draft(reach: Reach, edit rng: Rng) -> Puzzle {
+  claim suits(result, reach)
+
   for _ in 0..max_attempts {
     var puzzle = full_survey(reach, edit rng) else continue
     withhold(edit puzzle, :product, reach.rows * reach.columns, edit rng)
@@ -58,6 +69,9 @@ type Remnant = product | one_factor | nothing
 
 // Cuts up to `count` clues down to the remnant, wherever the puzzle can spare the rest.
 fn withhold(edit puzzle: Puzzle, remnant: Remnant, count: Int, edit rng: Rng) {
+  claim puzzle.max_unknowns == old puzzle.max_unknowns
+  claim puzzle.survey.limit == old puzzle.survey.limit
+
   var places = spots(puzzle.answer), withheld = 0
   rng.shuffle(edit places)
   for spot in places {

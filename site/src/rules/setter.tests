@@ -60,6 +60,68 @@ test "any number gives a puzzle of its reach's size, with work to do" (reach: Re
   expect clues.count(clue => clue is :whole(_)) < clues.size - reach.boulders
 }
 
+// A plain version of the reasoning in README.md, which shares nothing with deduction.stet.
+type Maybes = List<(Int, Int)>
+
+fn can_be_worked_out(survey: Survey, most_unknowns: Int) -> Bool {
+  var grid = survey.clues.map(row => row.map(clue => fillings(clue, survey.limit)))
+  loop {
+    next = List.filled_by(grid.size, row => List.filled_by(grid[row].size, column => {
+      grid[row][column].filter(((depth, speed)) => {
+        suits_neighbors(grid, row, column, depth)
+          and suits_row(grid[row], column, survey.flow - depth * speed, most_unknowns)
+      })
+    }))
+
+    if next == grid { return grid.all(row => row.all(maybes => maybes.size == 1)) }
+    grid = next
+  }
+}
+
+fn suits_neighbors(grid: [List<Maybes>], row: Int, column: Int, depth: Int) -> Bool {
+  [(-1, 0), (1, 0), (0, -1), (0, 1)].all(((down, right)) => {
+    theirs = grid.get(row + down)?.get(column + right) else return true
+    depth == 0 or theirs.any(other => other.0 == 0 or (other.0 - depth).abs() <= 1)
+  })
+}
+
+fn suits_row(row: [Maybes], column: Int, left_over: Int, most_unknowns: Int) -> Bool {
+  var products = row.map(maybes => Set.of(maybes.map(cell => cell.0 * cell.1)))
+  if products.count(amounts => amounts.size > 1) > most_unknowns { return true }
+  _ = products.remove(column)
+  can_make(products, left_over)
+}
+
+fn can_make(products: [Set<Int>], total: Int) -> Bool {
+  first = products.first() else return total == 0
+  any amount in first { can_make(products[1..], total - amount) }
+}
+
+test "a survey is no harder than its reach's description says" (number: Int) {
+  set_time_limit(120s)
+  for at, most_unknowns in [1, 1, 2, 2, 2, 3] {
+    expect can_be_worked_out(set_puzzle(Reach.all[at], number).survey, most_unknowns)
+  }
+}
+
+test "the later reaches do need more than one unknown at a time" {
+  (reach, too_few) = each((Reach.ford, 1), (:mill, 1), (:pool, 1), (:gorge, 2))
+  expect any number in 1..=3 {
+    not can_be_worked_out(set_puzzle(reach, number).survey, too_few)
+  }
+}
+
+test "one more scrap may be lost just when a player could do without it" {
+  set_time_limit(120s)
+  puzzle = set_puzzle(Reach.all[each(0..6)], 1)
+  for spot in spots(puzzle.answer) {
+    if puzzle.survey.clue(spot) == :boulder { continue }
+    var torn = copy puzzle.survey, tried = copy puzzle
+    torn.clues[spot.row][spot.column] = :lost
+    expect tried.try_clue(spot, :lost) == can_be_worked_out(torn, puzzle.max_unknowns)
+  }
+}
+
 fn scrap(clue: Clue) -> Text {
   match clue {
     :boulder => "#"
