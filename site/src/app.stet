@@ -3,11 +3,14 @@ import icons { Icon }
 import ./board { Board }
 import ./cutaway { Cutaway }
 import ./desk { Desk }
+import ./drawing/lettering { Lettering, Unheeded }
 import ./finale { Finale }
 import ./game
 import ./help { HelpDialog }
 import ./keyboard
 import ./reaches { ReachDialog }
+
+with Lettering = Unheeded {}
 
 view Page() {
   <main class="light" class.finished={game.is_done} on.keydown={keyboard.press(event)}>

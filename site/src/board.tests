@@ -50,6 +50,21 @@ test "each gauge has its own row's color, and a crack lies between the cells tha
   expect sides.map(color => color == red) == [false, false, true]
 }
 
+test "a gauge's bar is filled by its row's share of the flow" {
+  tab = open_tab("/")
+
+  // Each bar runs from 326 to 370. Row B has 9 of 17, and row C has 13.
+  along_bars = colors(tab, [(346, 172), (355, 172), (356, 272), (365, 272)])
+  expect along_bars.map(color => color.g < 100) == [true, false, true, false]
+}
+
+test "a depth's scrap is yellow and a speed's is pink, as in the table" {
+  tab = open_tab("/")
+  yellow = TestColor { r: 255, g: 224, b: 138, a: 255 }
+  pink = TestColor { r: 255, g: 201, b: 194, a: 255 }
+  expect colors(tab, [(226, 58), (274, 58), (250, 19)]) == [yellow, pink, cream]
+}
+
 // Which points of a small lattice are inked, around one of C2's two factors.
 fn digit_shape(tab: BrowserTab, x: Int) -> List<Bool> {
   lattice = List.filled_by(30, at => (x - 6 + at % 5 * 3, 262 + at / 5 * 3))

@@ -71,3 +71,12 @@ test "Undo and Redo go a step at a time, and a double click is one step" {
   tab.click("Redo")
   expect cell(tab, "A1") == "depth 3, speed 4, carries 12" and tab.is_disabled("Redo")
 }
+
+test "the table has depths down its side, speeds along its top, and their products between" {
+  tab = open_tab("/")
+  expect tab.texts(css(".pairs > *")).chunks(5).map(row => row.join(" "))
+    == ["× 1 2 3 4", "1 1 2 3 4", "2 2 4 6 8", "3 3 6 9 12", "4 4 8 12 16"]
+  button = tab.bounding_box(pair_button(2, 3))
+  expect button.y == tab.bounding_box("Only the depth, 2").y
+  expect button.x == tab.bounding_box(css(".pairs .speed", text: "3")).x
+}

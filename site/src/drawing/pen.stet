@@ -1,6 +1,7 @@
 // Shapes, colors and sums that all the drawings share. They measure in hundredths of a cell.
 import browser
 import math { tau }
+import ./lettering { Lettering }
 
 pub type Pen = CanvasRenderingContext2D
 
@@ -106,6 +107,8 @@ pub fn write(pen: Pen, text: Str, color: Str, x: F64, y: F64, size: F64, style: 
   pen.font = "{style} {size}px {figures}"
   pen.fill_style = color
   pen.fill_text(text, x, y + size * 0.35)
+  on_canvas = pen.get_transform().transform_point(x: x, y: y)
+  Lettering.written(pen.canvas.id, text, on_canvas.x, on_canvas.y)
 }
 
 // A number from 0 to 1 that looks random, but is the same in every frame.
