@@ -10,7 +10,21 @@ pub data Survey { flow: Int, limit: Measure, clues: List<List<Clue>> }
 
 pub fn Survey.clue(self, spot: Spot) -> Clue { @clues[spot.row][spot.column] }
 
+// The five ways in which a cell's measurements can come back.
+pub spec fn is_scrap_of(clue: Clue, pair: Pair) -> Bool {
+  clue == :whole(pair)
+    or clue == :depth(pair.depth)
+    or clue == :speed(pair.speed)
+    or (clue is :carries(amount) and amount == pair.depth * pair.speed)
+    or clue == :lost
+}
+
 pub fn Clue.allows(self, cell: Cell, limit: Measure) -> Bool {
+  claim result == match cell {
+    :boulder => self == :boulder
+    :water(pair) => max(pair.depth, pair.speed) <= limit and is_scrap_of(self, pair)
+  }
+
   :water(pair) = cell else return self == :boulder
   if pair.depth > limit or pair.speed > limit { return false }
   match self {
