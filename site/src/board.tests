@@ -50,6 +50,15 @@ test "each gauge has its own row's color, and a crack lies between the cells tha
   expect sides.map(color => color == red) == [false, false, true]
 }
 
+test "a row that falls short is red too, and a crack can lie along the stream" {
+  tab = open_tab("/")
+  pick(tab, "B2", 3, 3)
+  pick(tab, "B3", 1, 4)
+  expect colors(tab, [(321, 35), (321, 135), (321, 235)]) == [green, red, cream]
+  sides = colors(tab, [(200, 126), (200, 174), (176, 150), (250, 100)])
+  expect sides.map(color => color == red) == [true, true, false, false]
+}
+
 test "a gauge's bar is filled by its row's share of the flow" {
   tab = open_tab("/")
 

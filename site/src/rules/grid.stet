@@ -18,7 +18,9 @@ pub spec fn are_neighbors(a: Spot, b: Spot) -> Bool {
 }
 
 pub fn neighbors<T>(grid: [List<T>], spot: Spot) -> List<Spot> {
-  claim every other in result { is_inside(grid, other) and are_neighbors(spot, other) }
+  claim every other: Spot {
+    result.has(other) == (is_inside(grid, other) and are_neighbors(spot, other))
+  }
 
   around = [
     Spot { ..spot, row: spot.row - 1 },
