@@ -18,6 +18,20 @@ test "the brook's hints give its reasoning, easiest first" {
   ]
 }
 
+fn hint_after(entry: notebook.Entry) -> Text {
+  var notebook = Notebook(brook_survey())
+  notebook.write(at(0, 1), entry)
+  find_hint(brook_puzzle(), notebook).map(hint => explain(hint, notebook)) else "There's no hint."
+}
+
+test "a hint starts from the player's own notes" {
+  expect hint_after(:depth(2)) == "Your notes allow 2×3."
+  expect hint_after(:pencil([pair(2, 3), pair(3, 2)]))
+    == "Your notes allow 2×3 or 3×2. Next to it, A1 is 1 deep. So it’s 2×3."
+  expect hint_after(:pencil([pair(3, 2)]))
+    == "The dipper has been down to look, and the right pair isn’t among these pencil marks."
+}
+
 test "a product that only pencil marks give is named, since the gauge doesn't count it" {
   var notebook = Notebook(brook_survey())
   notebook.write(at(1, 2), :pencil([pair(4, 3)]))

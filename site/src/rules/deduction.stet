@@ -13,7 +13,7 @@ spec fn row_is_possible(cells: [Cell], options: [List<Cell>]) -> Bool {
   cells.size == options.size and every at in 0..cells.size { options[at].has(cells[at]) }
 }
 
-spec fn is_possible(bed: Bed, options: Options) -> Bool {
+pub spec fn is_possible(bed: Bed, options: Options) -> Bool {
   bed.size == options.size and every row in 0..bed.size { row_is_possible(bed[row], options[row]) }
 }
 

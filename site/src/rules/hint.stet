@@ -1,8 +1,10 @@
 // Finds the easiest next step from what's in a notebook, along with its reasons.
-import ./deduction { Options, by_factoring, by_row_total, count_unknowns, fits_beside, is_unknown }
-import ./checking { unfilled }
-import ./grid { Spot, neighbors, spots }
-import ./notebook { Entry, Notebook }
+import ./deduction {
+  Options, by_factoring, by_row_total, count_unknowns, fits_beside, is_possible, is_unknown,
+}
+import ./checking { is_mistaken, unfilled }
+import ./grid { Spot, have_same_shape, is_inside, neighbors, spots }
+import ./notebook { Entry, Notebook, accepts, is_true_of }
 import ./puzzle { Puzzle }
 import ./river { Cell, Pair }
 
@@ -29,15 +31,72 @@ pub fn Hint.entry(self) -> Entry {
   if step.after is [only] { :ink(only) } else { :pencil(step.after) }
 }
 
+// Whether a cell's scrap and the player's entry both leave this open.
+spec fn could_be(notebook: Notebook, spot: Spot, cell: Cell) -> Bool {
+  notebook.survey.clue(spot).allows(cell, notebook.survey.limit)
+    and if cell is :water(pair) { is_true_of(notebook.entry(spot), pair) } else { true }
+}
+
+// The step brings back no pair, and it either settles its cell or crosses one out.
+spec fn makes_headway(step: Step) -> Bool {
+  (every pair in step.after { step.before.has(pair) })
+    and (step.after.size == 1 or step.after.size < step.before.size)
+}
+
+// The step starts from what's written in an unfilled cell, gets somewhere, and keeps the answer.
+spec fn is_good_step(puzzle: Puzzle, notebook: Notebook, step: Step) -> Bool {
+  spot = step.spot
+  is_inside(puzzle.answer, spot)
+    and notebook.cell(spot) is none
+    and (every pair: Pair {
+      step.before.has(pair) == could_be(notebook, spot, :water(pair))
+    })
+    and makes_headway(step)
+    and puzzle.answer[spot.row][spot.column] is :water(truth)
+    and step.after.has(truth)
+}
+
 // The answer is only used to spot a mistake, since any reasoning from one would mislead.
 pub fn find_hint(puzzle: Puzzle, notebook: Notebook) -> Hint? {
+  require notebook.survey == puzzle.survey
+
+  // A mistake is called whenever there is one, and only where there is one.
+  claim every spot: Spot {
+    if is_mistaken(notebook, puzzle.answer, spot) { result is some(:mistake(_)) }
+  }
+
+  claim if result is some(:mistake(spot)) { is_mistaken(notebook, puzzle.answer, spot) }
+
+  // Any hint can be written in, and that never rules out the answer.
+  claim if result is some(hint) {
+    spot = hint.spot()
+    accepts(notebook.survey, spot, hint.entry())
+      and puzzle.answer[spot.row][spot.column] is :water(truth)
+      and is_true_of(hint.entry(), truth)
+  }
+
+  claim if result is some(:step(step)) { is_good_step(puzzle, notebook, step) }
+
   options = written_options(notebook)
   for spot in spots(options) {
     truth = puzzle.answer[spot.row][spot.column]
     if not options[spot.row][spot.column].has(truth) { return :mistake(spot) }
   }
 
-  steps = unfilled(notebook).filter_map(spot => reason_about(puzzle, options, spot))
+  prove every row in 0..options.size {
+    every column in 0..options[row].size {
+      could_be(notebook, Spot { row, column }, puzzle.answer[row][column])
+    }
+  }
+
+  prove every spot: Spot { not is_mistaken(notebook, puzzle.answer, spot) }
+  var steps = List<Step>()
+  for spot in unfilled(notebook) {
+    invariant every step in steps { is_good_step(puzzle, notebook, step) }
+
+    if reason_about(puzzle, options, spot) is some(step) { steps.push(step) }
+  }
+
   :step(try steps.min_by(step => (step.after.size, step.reasons.sum(effort))))
 }
 
@@ -47,9 +106,32 @@ fn effort(reason: Reason) -> Int {
 
 // What each cell could be, going by its scrap and by what the player has written in it.
 fn written_options(notebook: Notebook) -> Options {
+  claim have_same_shape(result, notebook.survey.clues)
+  claim every spot: Spot {
+    every cell: Cell {
+      if is_inside(result, spot) {
+        result[spot.row][spot.column].has(cell) == could_be(notebook, spot, cell)
+      }
+    }
+  }
+
   survey = notebook.survey
   var options = survey.clues.map(row => row.map(clue => by_factoring(clue, survey.limit)))
   for spot, entry in notebook.entries {
+    invariant have_same_shape(options, survey.clues)
+    invariant every other: Spot {
+      every cell: Cell {
+        if is_inside(options, other) {
+          options[other.row][other.column].has(cell)
+            == if _rest.has(other) {
+              survey.clue(other).allows(cell, survey.limit)
+            } else {
+              could_be(notebook, other, cell)
+            }
+        }
+      }
+    }
+
     options[spot.row][spot.column].retain(cell => cell is :water(pair) and leaves_open(entry, pair))
   }
 
@@ -67,9 +149,29 @@ fn leaves_open(entry: Entry, pair: Pair) -> Bool {
 
 // This is `deduction.narrow` told a reason at a time. It's none if there's nothing new to say.
 fn reason_about(puzzle: Puzzle, options: Options, spot: Spot) -> Step? {
+  proved require is_inside(options, spot) and is_possible(puzzle.answer, options)
+  proved require not options[spot.row][spot.column].has(:boulder)
+  claim if result is some(step) {
+    step.spot == spot
+      and (every pair: Pair {
+        step.before.has(pair) == options[spot.row][spot.column].has(:water(pair))
+      })
+      and makes_headway(step)
+      and puzzle.answer[spot.row][spot.column] is :water(truth)
+      and step.after.has(truth)
+  }
+
   row = options[spot.row]
   var left = copy row[spot.column], reasons = List<Reason>()
   for other in neighbors(options, spot) {
+    invariant left.has(puzzle.answer[spot.row][spot.column])
+    invariant every cell in left { row[spot.column].has(cell) }
+    invariant if reasons.is_empty() {
+      left == row[spot.column]
+    } else {
+      left.size < row[spot.column].size
+    }
+
     theirs = options[other.row][other.column]
     fitting = left.filter(cell => fits_beside(cell, theirs))
     if fitting.size < left.size { reasons.push(:neighbor(other, pairs_of(theirs))) }
@@ -109,5 +211,8 @@ fn share_of_flow(row: [List<Cell>], spot: Spot, flow: Int) -> Reason {
 }
 
 fn pairs_of(cells: [Cell]) -> List<Pair> {
+  claim every pair: Pair { result.has(pair) == cells.has(:water(pair)) }
+  claim cells.has(:boulder) or result.size == cells.size
+
   cells.filter_map(cell => if cell is :water(pair) { some(pair) } else { none })
 }
