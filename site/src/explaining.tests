@@ -1,6 +1,7 @@
 import test_tabs { css, open_tab }
 import ./playing { cell, pick, said, select }
 import ./rules/hint { find_hint }
+import ./rules/notebook { Entry }
 import ./rules/samples { at, brook_puzzle, brook_survey, pair }
 
 test "the brook's hints give its reasoning, easiest first" {
@@ -18,7 +19,7 @@ test "the brook's hints give its reasoning, easiest first" {
   ]
 }
 
-fn hint_after(entry: notebook.Entry) -> Text {
+fn hint_after(entry: Entry) -> Text {
   var notebook = Notebook(brook_survey())
   notebook.write(at(0, 1), entry)
   find_hint(brook_puzzle(), notebook).map(hint => explain(hint, notebook)) else "There's no hint."

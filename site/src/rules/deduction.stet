@@ -3,6 +3,7 @@
 // Each one only crosses out options, and is proved never to cross out part of a solution. So if
 // they leave one option in every cell, then the survey has no other solution.
 import ./grid { Spot, have_same_shape, is_inside, neighbors, spots }
+import ./reasoning { can_total, suits_every_neighbor, survives }
 import ./river { Bed, Cell, Measure, Pair, can_adjoin, slopes_gently }
 import ./survey { Clue, Survey, solves }
 
@@ -46,6 +47,11 @@ pub fn by_neighbors(options: Options, spot: Spot) -> List<Cell> {
     if slopes_gently(bed) and is_possible(bed, options) { result.has(bed[spot.row][spot.column]) }
   }
 
+  claim every cell: Cell {
+    result.has(cell)
+      == (options[spot.row][spot.column].has(cell) and suits_every_neighbor(cell, options, spot))
+  }
+
   around = neighbors(options, spot)
   options[spot.row][spot.column].filter(
     cell => around.all(other => fits_beside(cell, options[other.row][other.column]))
@@ -65,6 +71,8 @@ pub fn totals_without(row: [List<Cell>], column: Int) -> Set<Int> {
     }
   }
 
+  claim every total: Int { result.has(total) == can_total(row, column, row.size, total) }
+
   var totals = Set<Int>()
   totals.add(0)
   for at, choices in row {
@@ -75,6 +83,8 @@ pub fn totals_without(row: [List<Cell>], column: Int) -> Set<Int> {
       }
     }
 
+    invariant every total: Int { totals.has(total) == can_total(row, column, at, total) }
+
     if at != column { totals = add_each(totals, choices) }
   }
 
@@ -84,6 +94,10 @@ pub fn totals_without(row: [List<Cell>], column: Int) -> Set<Int> {
 fn add_each(totals: Set<Int>, choices: [Cell]) -> Set<Int> {
   claim every total in totals {
     every cell in choices { result.has(total + cell.carried()) }
+  }
+
+  claim every sum in result {
+    any cell in choices { totals.has(sum - cell.carried()) }
   }
 
   var sums = Set<Int>()
@@ -100,6 +114,11 @@ pub fn by_row_total(candidates: [Cell], row: [List<Cell>], column: Int, flow: In
   claim every cells: List<Cell> {
     adds_up = row_is_possible(cells, row) and cells.sum(cell => cell.carried()) == flow
     if adds_up and candidates.has(cells[column]) { result.has(cells[column]) }
+  }
+
+  claim every cell: Cell {
+    result.has(cell)
+      == (candidates.has(cell) and can_total(row, column, row.size, flow - cell.carried()))
   }
 
   totals = totals_without(row, column)
@@ -119,6 +138,12 @@ pub fn narrow(survey: Survey, options: Options, spot: Spot, max_unknowns: Int) -
   require is_inside(options, spot)
   claim every bed: Bed {
     if solves(bed, survey) and is_possible(bed, options) { result.has(bed[spot.row][spot.column]) }
+  }
+
+  claim every cell: Cell {
+    result.has(cell)
+      == (options[spot.row][spot.column].has(cell)
+        and survives(cell, options, spot, survey.flow, max_unknowns))
   }
 
   candidates = by_neighbors(options, spot)
