@@ -164,7 +164,7 @@ pub proof fn a_full_notebook_with_nothing_red_is_finished(puzzle: Puzzle, notebo
   }
 }
 
-spec fn shows(notebook: Notebook, bed: Bed) -> Bool {
+pub spec fn shows(notebook: Notebook, bed: Bed) -> Bool {
   bed.size == notebook.survey.clues.size
     and every row in 0..bed.size { shows_row(notebook, row, bed[row]) }
 }

@@ -3,14 +3,14 @@
 // Each one only crosses out options, and is proved never to cross out part of a solution. So if
 // they leave one option in every cell, then the survey has no other solution.
 import ./grid { Spot, have_same_shape, is_inside, neighbors, spots }
-import ./reasoning { can_total, suits_every_neighbor, survives }
+import ./reasoning { can_total, has_every_dead_end, never_strands, suits_every_neighbor, survives }
 import ./river { Bed, Cell, Measure, Pair, can_adjoin, slopes_gently }
 import ./survey { Clue, Survey, solves }
 
 // What each cell could still be.
 pub type Options = List<List<List<Cell>>>
 
-spec fn row_is_possible(cells: [Cell], options: [List<Cell>]) -> Bool {
+pub spec fn row_is_possible(cells: [Cell], options: [List<Cell>]) -> Bool {
   cells.size == options.size and every at in 0..cells.size { options[at].has(cells[at]) }
 }
 
@@ -21,6 +21,7 @@ pub spec fn is_possible(bed: Bed, options: Options) -> Bool {
 // Factoring. A product's factors come both ways round, since either could be the depth.
 pub fn by_factoring(clue: Clue, limit: Measure) -> List<Cell> {
   claim every cell: Cell { result.has(cell) == clue.allows(cell, limit) }
+  claim result.all_distinct(cell => cell)
 
   if clue == :boulder { return [:boulder] }
   var cells = List<Cell>()
@@ -158,12 +159,16 @@ fn deduce(survey: Survey, max_unknowns: Int) -> Options {
     if solves(bed, survey) { is_possible(bed, result) }
   }
 
+  claim has_every_dead_end(result, survey, max_unknowns)
+
   var options = survey.clues.map(row => row.map(clue => by_factoring(clue, survey.limit)))
   while sweep(survey, edit options, max_unknowns) {
     // However many sweeps there are, every solution is still among the options.
     invariant every bed: Bed {
       if solves(bed, survey) { is_possible(bed, options) }
     }
+
+    invariant has_every_dead_end(options, survey, max_unknowns)
   }
 
   options
@@ -173,6 +178,10 @@ fn deduce(survey: Survey, max_unknowns: Int) -> Options {
 fn sweep(survey: Survey, edit options: Options, max_unknowns: Int) -> Bool {
   claim every bed: Bed {
     if solves(bed, survey) and is_possible(bed, old options) { is_possible(bed, options) }
+  }
+
+  claim if has_every_dead_end(old options, survey, max_unknowns) {
+    has_every_dead_end(options, survey, max_unknowns)
   }
 
   var has_narrowed = false
@@ -195,6 +204,8 @@ pub fn recovers(survey: Survey, answer: Bed, max_unknowns: Int) -> Bool {
     }
   }
 
+  claim if result { never_strands(survey, answer, max_unknowns) }
+
   options = deduce(survey, max_unknowns)
   options.size == answer.size
     and every row in 0..answer.size { leaves_only(options[row], answer[row]) }
@@ -205,6 +216,10 @@ fn leaves_only(row: [List<Cell>], answer: [Cell]) -> Bool {
     every cells: List<Cell> {
       if row_is_possible(cells, row) { cells == answer }
     }
+  }
+
+  claim if result {
+    row.size == answer.size and every at in 0..row.size { row[at].all(cell => cell == answer[at]) }
   }
 
   row.size == answer.size and every at in 0..row.size { row[at] == [answer[at]] }

@@ -2,10 +2,11 @@
 import ./deduction {
   Options, by_factoring, by_row_total, count_unknowns, fits_beside, is_possible, is_unknown,
 }
-import ./checking { is_mistaken, unfilled }
+import ./checking { is_mistaken, shows, unfilled }
 import ./grid { Spot, have_same_shape, is_inside, neighbors, spots }
 import ./notebook { Entry, Notebook, accepts, is_true_of }
 import ./puzzle { Puzzle }
+import ./reasoning { a_solution_survives, holds_only, is_dead_end, survives }
 import ./river { Cell, Pair }
 
 pub type Reason =
@@ -60,6 +61,9 @@ spec fn is_good_step(puzzle: Puzzle, notebook: Notebook, step: Step) -> Bool {
 pub fn find_hint(puzzle: Puzzle, notebook: Notebook) -> Hint? {
   require notebook.survey == puzzle.survey
 
+  // There's a hint for as long as any cell lacks its answer.
+  claim (result is none) == shows(notebook, puzzle.answer)
+
   // A mistake is called whenever there is one, and only where there is one.
   claim every spot: Spot {
     if is_mistaken(notebook, puzzle.answer, spot) { result is some(:mistake(_)) }
@@ -91,10 +95,19 @@ pub fn find_hint(puzzle: Puzzle, notebook: Notebook) -> Hint? {
 
   prove every spot: Spot { not is_mistaken(notebook, puzzle.answer, spot) }
   var steps = List<Step>()
-  for spot in unfilled(notebook) {
+  to_fill = unfilled(notebook)
+  for at, spot in to_fill {
+    invariant if steps.is_empty() {
+      every done in to_fill[..at] { must_wait(puzzle, options, done) }
+    }
+
     invariant every step in steps { is_good_step(puzzle, notebook, step) }
 
     if reason_about(puzzle, options, spot) is some(step) { steps.push(step) }
+  }
+
+  prove if steps.is_empty() { to_fill.is_empty() } by {
+    some_cell_need_not_wait(puzzle, options, to_fill)
   }
 
   :step(try steps.min_by(step => (step.after.size, step.reasons.sum(effort))))
@@ -102,6 +115,12 @@ pub fn find_hint(puzzle: Puzzle, notebook: Notebook) -> Hint? {
 
 fn effort(reason: Reason) -> Int {
   if reason is :row_total(_, partners) { 1 + 3 * partners.size } else { 1 }
+}
+
+spec fn has_no_repeats(options: Options) -> Bool {
+  every row in 0..options.size {
+    every column in 0..options[row].size { options[row][column].all_distinct(cell => cell) }
+  }
 }
 
 // What each cell could be, going by its scrap and by what the player has written in it.
@@ -115,10 +134,12 @@ fn written_options(notebook: Notebook) -> Options {
     }
   }
 
+  claim has_no_repeats(result)
+
   survey = notebook.survey
   var options = survey.clues.map(row => row.map(clue => by_factoring(clue, survey.limit)))
   for spot, entry in notebook.entries {
-    invariant have_same_shape(options, survey.clues)
+    invariant have_same_shape(options, survey.clues) and has_no_repeats(options)
     invariant every other: Spot {
       every cell: Cell {
         if is_inside(options, other) {
@@ -147,6 +168,54 @@ fn leaves_open(entry: Entry, pair: Pair) -> Bool {
   }
 }
 
+// The cell has several options, and none can be crossed out yet.
+spec fn must_wait(puzzle: Puzzle, options: Options, spot: Spot) -> Bool {
+  choices = options[spot.row][spot.column]
+  choices.size > 1 and every cell in choices {
+    survives(cell, options, spot, puzzle.survey.flow, puzzle.max_unknowns)
+  }
+}
+
+// If every unfilled cell had to wait, then the player would be at a dead end.
+proof fn some_cell_need_not_wait(puzzle: Puzzle, options: Options, to_fill: [Spot]) {
+  require is_possible(puzzle.answer, options) and has_no_repeats(options)
+  require every spot in to_fill {
+    is_inside(options, spot) and must_wait(puzzle, options, spot)
+  }
+
+  require every row in 0..options.size {
+    every column in 0..options[row].size {
+      every cell in options[row][column] {
+        puzzle.survey.clues[row][column].allows(cell, puzzle.survey.limit)
+          and (to_fill.has(Spot { row, column }) or cell == puzzle.answer[row][column])
+      }
+    }
+  }
+
+  claim to_fill.is_empty()
+
+  prove every spot: Spot {
+    if is_inside(options, spot) {
+      survives(
+        puzzle.answer[spot.row][spot.column],
+        options,
+        spot,
+        puzzle.survey.flow,
+        puzzle.max_unknowns,
+      )
+    }
+  } by {
+    a_solution_survives(puzzle.answer, puzzle.survey, options, spot, puzzle.max_unknowns)
+  }
+
+  prove is_dead_end(options, puzzle.survey, puzzle.max_unknowns)
+  prove holds_only(options, puzzle.answer)
+
+  if to_fill.first() is some(spot) {
+    prove options[spot.row][spot.column][0] == options[spot.row][spot.column][1]
+  }
+}
+
 // This is `deduction.narrow` told a reason at a time. It's none if there's nothing new to say.
 fn reason_about(puzzle: Puzzle, options: Options, spot: Spot) -> Step? {
   proved require is_inside(options, spot) and is_possible(puzzle.answer, options)
@@ -161,9 +230,16 @@ fn reason_about(puzzle: Puzzle, options: Options, spot: Spot) -> Step? {
       and step.after.has(truth)
   }
 
+  claim if result is none { must_wait(puzzle, options, spot) }
+
   row = options[spot.row]
+  around = neighbors(options, spot)
   var left = copy row[spot.column], reasons = List<Reason>()
-  for other in neighbors(options, spot) {
+  for at, other in around {
+    invariant every cell in left {
+      every done in around[..at] { fits_beside(cell, options[done.row][done.column]) }
+    }
+
     invariant left.has(puzzle.answer[spot.row][spot.column])
     invariant every cell in left { row[spot.column].has(cell) }
     invariant if reasons.is_empty() {

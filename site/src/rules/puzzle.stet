@@ -1,6 +1,7 @@
 // A survey that's fair to set. The page only ever shows one of these.
 import ./deduction { recovers }
 import ./grid { Spot, are_neighbors, is_inside }
+import ./reasoning { never_strands }
 import ./river { Bed }
 import ./survey { Clue, Survey, solves }
 
@@ -13,6 +14,8 @@ pub type Puzzle {
   claim solves(@answer, @survey)
   // Factoring, row totals and neighboring depths recover all that's withheld.
   claim recovers(@survey, @answer, @max_unknowns)
+  // They do so in whatever order a player takes the steps.
+  claim never_strands(@survey, @answer, @max_unknowns)
   // So nobody can find a river that keeps every rule, and be told that it's the wrong one.
   claim every bed: Bed {
     if solves(bed, @survey) { bed == @answer }
