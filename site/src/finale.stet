@@ -13,12 +13,14 @@ pub view Finale() {
     </p>
     <div class="row">
       if Reach.all.get(Int(game.reach) + 1) is some(next) {
-        <button class="primary" on.click={move_on(event, next)}>
+        <button class="primary" on.click={if is_first_click(event) { move_on(event, next) }}>
           "On to {next.title}" <Icon name={icons.arrow_right}/>
         </button>
       }
-      <button on.click={move_on(event, game.reach)}>"Another survey here"</button>
-      <button class="ghost" on.click={crossing.set_out()}>
+      <button on.click={if is_first_click(event) { move_on(event, game.reach) }}>
+        "Another survey here"
+      </button>
+      <button class="ghost" on.click={if is_first_click(event) { watch(event) }}>
         <Icon name={icons.play}/>"Watch the crossing"
       </button>
     </div>
@@ -26,8 +28,18 @@ pub view Finale() {
 }
 
 // These buttons appear where the table was, so a double click on the last pair can land on one.
+// Stet drops its second half for half a second, and this catches a slower one.
+fn is_first_click(event: PointerEvent) -> Bool { event.click_count <= 1 }
+
 fn move_on(event: PointerEvent, reach: Reach) {
-  if event.click_count > 1 { return }
+  proved require event.click_count < 2
+
   game.travel(reach)
   focus_selection()
+}
+
+fn watch(event: PointerEvent) {
+  proved require event.click_count < 2
+
+  crossing.set_out()
 }

@@ -1,5 +1,5 @@
-import test_tabs { BrowserTab, css, open_tab, wait }
-import ./playing { cell, finish, nearly_finish, pick, press_keys, said, select }
+import test_tabs { BrowserTab, css, open_blank_tab, open_tab, wait }
+import ./playing { cell, finish, nearly_finish, pair_button, pick, press_keys, said, select }
 
 with test_tabs
 
@@ -77,4 +77,34 @@ test "with reduced motion, the dipper waits to be asked" {
   expect caption(tab).starts_with("Row C")
   tab.click("Watch the crossing")
   expect caption(tab).starts_with("Row A")
+}
+
+// The Spring's fourth survey can end on 4×1. That's in the table's bottom row, where the finale's
+// buttons appear, and the window's size decides which of them it is.
+fn finish_by_double_click(width: Int, height: Int) -> BrowserTab {
+  tab = open_blank_tab()
+  tab.resize(width, height)
+  tab.set_reduced_motion(true)
+  tab.store(:local, "journal", `{"reach":"spring","reaches":[["spring",{"number":4}]]}`)
+  tab.visit("/")
+  select(tab, "A1")
+  press_keys(tab, "3 3 right 2 2 down 3 4 right 2 2 down 3 1 left 3 3 left")
+  tab.double_click(pair_button(4, 1))
+  tab
+}
+
+test "a double click on the last pair doesn't leave the finished survey" {
+  set_time_limit(120s)
+  tab = finish_by_double_click(1000, 600)
+  expect tab.is_visible("The Spring, no. 4")
+  expect tab.is_focused("Another survey here")  // So the second click did land on it.
+  tab.press("enter")
+  expect tab.is_visible("The Spring, no. 5")
+}
+
+test "a double click on the last pair doesn't start a crossing that wasn't asked for" {
+  set_time_limit(120s)
+  tab = finish_by_double_click(1280, 800)
+  expect tab.is_focused("Watch the crossing")
+  expect caption(tab).starts_with("Row C")
 }
