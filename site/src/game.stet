@@ -135,13 +135,9 @@ fn take_step(changed: Entries) {
 
 fn keep(changed: Entries) {
   place = @reach
-  progress = Progress {
-    number: @number,
-    entries: changed,
-    is_finished: is_finished(Notebook(@puzzle.survey, changed)),
-  }
-
-  @journal.change(it => it.reaches[place] = copy progress)
-  if progress.is_finished { @history.clear() }
+  seen = progress_in(place)
+  finishes = is_finished(Notebook(@puzzle.survey, changed))
+  is_kept = @journal.change(it => it.record(place, seen, changed, finishes))
+  if finishes or not is_kept { @history.clear() }
   @aside = none
 }

@@ -1,5 +1,5 @@
-import test_tabs { css, open_blank_tab, open_tab }
-import ./playing { cell, gauges, go_to, pick, select }
+import test_tabs { BrowserTab, css, open_blank_tab, open_tab }
+import ./playing { cell, finish, gauges, go_to, pick, select }
 import ./rules/grid { spots }
 import ./rules/notebook { Notebook }
 import ./rules/setter { set_puzzle }
@@ -41,6 +41,7 @@ test "starting over can be undone" {
 }
 
 test "two tabs share one notebook, and neither can undo the other's work" {
+  set_time_limit(120s)
   first = open_tab("/")
   second = open_tab("/")
   pick(first, "A1", 3, 4)
@@ -53,6 +54,38 @@ test "two tabs share one notebook, and neither can undo the other's work" {
   select(first, "G6")
   go_to(second, "spring")
   expect first.texts(css(".advice h2")) == ["B2"]
+}
+
+// Two tabs may save at the same moment, and one that's frozen isn't told of the other's saves.
+fn miss_the_work_of(other: BrowserTab, tab: BrowserTab) {
+  tab.store(:local, "journal", other.stored(:local, "journal"), is_heard: false)
+}
+
+test "a tab that's behind doesn't wipe the cells that another has filled" {
+  set_time_limit(120s)
+  (behind, ahead) = (open_tab("/"), open_tab("/", browser: "ahead"))
+  select(behind, "A2")
+  pick(ahead, "A1", 3, 4)
+  miss_the_work_of(ahead, behind)
+  behind.press("2")
+  expect cell(behind, "A2") == "carries 2" and behind.is_disabled("Undo")
+
+  // That key only brought it up to date.
+  behind.press("2")
+  behind.reload()
+  expect cell(behind, "A1") == "depth 3, speed 4, carries 12"
+  expect cell(behind, "A2") == "depth 2, carries 2"
+}
+
+test "a tab that's behind can't reopen a survey that another has finished" {
+  set_time_limit(120s)
+  (behind, ahead) = (open_tab("/"), open_tab("/", browser: "ahead"))
+  select(behind, "A2")
+  finish(ahead)
+  if each(false, true) { ahead.click("Another survey here") }
+  miss_the_work_of(ahead, behind)
+  behind.press("2")
+  expect behind.stored(:local, "journal") == ahead.stored(:local, "journal")
 }
 
 test "a damaged save gives a fresh start" {
@@ -71,6 +104,7 @@ test "the game goes on when nothing can be saved" {
   pick(tab, "A1", 3, 4)
   pick(tab, "A2", 2, 1)
   expect cell(tab, "A1") == "depth 3, speed 4, carries 12"
+  expect cell(tab, "A2") == "depth 2, speed 1, carries 2"
 }
 
 // The puzzles are pinned in setter.tests, which doesn't run the page's JavaScript.

@@ -29,3 +29,22 @@ pub fn Journal.travel(edit self, reach: Reach) {
   last = @progress(reach)
   if last.is_finished { @reaches[reach] = Progress { number: last.number + 1 } }
 }
+
+// Saves work that began from `seen`, and returns whether it did. If another tab has got there first,
+// then its work stands.
+pub fn Journal.record(edit self, reach: Reach, seen: Progress, entries: Entries, is_finished: Bool) -> Bool {
+  claim result == ((old self).progress(reach) == seen)
+  claim if result {
+    @progress(reach) == Progress { number: seen.number, entries, is_finished }
+  } else {
+    identical(self, old self)
+  }
+
+  claim @reach == old @reach and every other: Reach {
+    other == reach or identical(@progress(other), (old self).progress(other))
+  }
+
+  if @progress(reach) != seen { return false }
+  @reaches[reach] = Progress { number: seen.number, entries, is_finished }
+  true
+}
