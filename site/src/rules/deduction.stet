@@ -167,8 +167,6 @@ fn deduce(survey: Survey, max_unknowns: Int) -> Options {
     invariant every bed: Bed {
       if solves(bed, survey) { is_possible(bed, options) }
     }
-
-    invariant has_every_dead_end(options, survey, max_unknowns)
   }
 
   options

@@ -93,7 +93,6 @@ pub fn find_hint(puzzle: Puzzle, notebook: Notebook) -> Hint? {
     }
   }
 
-  prove every spot: Spot { not is_mistaken(notebook, puzzle.answer, spot) }
   var steps = List<Step>()
   to_fill = unfilled(notebook)
   for at, spot in to_fill {
@@ -209,11 +208,9 @@ proof fn some_cell_need_not_wait(puzzle: Puzzle, options: Options, to_fill: [Spo
   }
 
   prove is_dead_end(options, puzzle.survey, puzzle.max_unknowns)
-  prove holds_only(options, puzzle.answer)
 
-  if to_fill.first() is some(spot) {
-    prove options[spot.row][spot.column][0] == options[spot.row][spot.column][1]
-  }
+  // But a dead end has only the answer in each cell, and a cell that waits has several options.
+  prove holds_only(options, puzzle.answer)
 }
 
 // This is `deduction.narrow` told a reason at a time. It's none if there's nothing new to say.

@@ -30,9 +30,15 @@ pub fn Journal.travel(edit self, reach: Reach) {
   if last.is_finished { @reaches[reach] = Progress { number: last.number + 1 } }
 }
 
-// Saves work that began from `seen`, and returns whether it did. If another tab has got there first,
-// then its work stands.
-pub fn Journal.record(edit self, reach: Reach, seen: Progress, entries: Entries, is_finished: Bool) -> Bool {
+// Saves work that began from `seen`, and returns whether it did. If another tab has got there
+// first, then its work stands.
+pub fn Journal.record(
+  edit self,
+  reach: Reach,
+  seen: Progress,
+  entries: Entries,
+  is_finished: Bool,
+) -> Bool {
   claim result == ((old self).progress(reach) == seen)
   claim if result {
     @progress(reach) == Progress { number: seen.number, entries, is_finished }

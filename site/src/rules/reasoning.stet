@@ -98,7 +98,6 @@ pub proof fn survives_among_more(
 
   claim survives(cell, many, spot, flow, max_unknowns)
 
-  prove suits_every_neighbor(cell, many, spot)
   more_are_unknown(few[spot.row], many[spot.row])
   more_can_total(few[spot.row], many[spot.row], spot.column, few[spot.row].size)
 }
