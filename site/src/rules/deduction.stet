@@ -122,6 +122,8 @@ pub fn by_row_total(candidates: [Cell], row: [List<Cell>], column: Int, flow: In
       == (candidates.has(cell) and can_total(row, column, row.size, flow - cell.carried()))
   }
 
+  claim result.size == candidates.size or any cell in candidates { not result.has(cell) }
+
   totals = totals_without(row, column)
   candidates.filter(cell => totals.has(flow - cell.carried()))
 }

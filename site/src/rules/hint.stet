@@ -41,7 +41,7 @@ spec fn could_be(notebook: Notebook, spot: Spot, cell: Cell) -> Bool {
 // The step brings back no pair, and it either settles its cell or crosses one out.
 spec fn makes_headway(step: Step) -> Bool {
   (every pair in step.after { step.before.has(pair) })
-    and (step.after.size == 1 or step.after.size < step.before.size)
+    and (step.after.size == 1 or any pair in step.before { not step.after.has(pair) })
 }
 
 // The step starts from what's written in an unfilled cell, gets somewhere, and keeps the answer.
@@ -242,7 +242,7 @@ fn reason_about(puzzle: Puzzle, options: Options, spot: Spot) -> Step? {
     invariant if reasons.is_empty() {
       left == row[spot.column]
     } else {
-      left.size < row[spot.column].size
+      any cell in row[spot.column] { not left.has(cell) }
     }
 
     theirs = options[other.row][other.column]
