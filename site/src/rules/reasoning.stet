@@ -98,8 +98,16 @@ pub proof fn survives_among_more(
 
   claim survives(cell, many, spot, flow, max_unknowns)
 
+  // Each neighbor still has the option that suited the cell, and the row can still make its total.
+  prove suits_every_neighbor(cell, many, spot)
   more_are_unknown(few[spot.row], many[spot.row])
-  more_can_total(few[spot.row], many[spot.row], spot.column, few[spot.row].size)
+  more_can_total(
+    few[spot.row],
+    many[spot.row],
+    spot.column,
+    few[spot.row].size,
+    flow - cell.carried(),
+  )
 }
 
 proof fn more_are_unknown(few: [List<Cell>], many: [List<Cell>]) {
@@ -113,13 +121,26 @@ proof fn more_are_unknown(few: [List<Cell>], many: [List<Cell>]) {
   }
 }
 
-proof fn more_can_total(few: [List<Cell>], many: [List<Cell>], column: Int, width: Int) {
+proof fn more_can_total(
+  few: [List<Cell>],
+  many: [List<Cell>],
+  column: Int,
+  width: Int,
+  total: Int,
+) {
   require row_is_within(few, many) and width <= few.size
-  claim every total: Int {
-    if can_total(few, column, width, total) { can_total(many, column, width, total) }
-  }
+  claim if can_total(few, column, width, total) { can_total(many, column, width, total) }
 
-  if width > 0 { more_can_total(few, many, column, width - 1) }
+  if width > 0 {
+    more_can_total(few, many, column, width - 1, total)
+    prove every cell in few[width - 1] {
+      if can_total(few, column, width - 1, total - cell.carried()) {
+        can_total(many, column, width - 1, total - cell.carried())
+      }
+    } by {
+      more_can_total(few, many, column, width - 1, total - cell.carried())
+    }
+  }
 }
 
 pub proof fn a_solution_survives(
