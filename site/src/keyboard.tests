@@ -47,3 +47,12 @@ test "a pencil mark takes two digits, and half of one doesn't follow the selecti
   expect cell(tab, "A1") == "carries 12, maybe 3×4 or 4×3"
   expect cell(tab, "A2") == "carries 2, maybe 2×1"
 }
+
+test "holding H down shows one hint, and doesn't solve the survey" {
+  tab = open_tab("/")
+  tab.key_down("h")
+  for _ in 0..20 { tab.key_repeat("h") }
+  tab.key_up("h")
+  expect cell(tab, "B2") == "carries 9"
+  expect said(tab) == "With factors up to 4, 9 can only be 3×3."
+}
