@@ -1,4 +1,4 @@
-import test_tabs { css, open_tab }
+import test_tabs { BrowserTab, css, open_tab }
 import ./playing { cell, press_keys, said, select }
 
 with test_tabs
@@ -55,4 +55,39 @@ test "holding H down shows one hint, and doesn't solve the survey" {
   tab.key_up("h")
   expect cell(tab, "B2") == "carries 9"
   expect said(tab) == "With factors up to 4, 9 can only be 3×3."
+}
+
+test "a key that's held down counts once, unless it's an arrow, Undo or Redo" {
+  set_time_limit(120s)
+  tab = open_tab("/")
+  single = (commands + unlisted).filter(command => command.id is not :move(_, _) | :undo | :redo)
+  for name in single.map(command => "{command.keys}") + ["2"] {
+    tab.reload()
+    select(tab, "C2")
+    press_keys(tab, "p 1 4 3")
+    tab.key_down(name)
+    pressed_once = tab.screen()
+    tab.key_repeat(name)
+    tab.key_up(name)
+    expect (name, tab.screen()) == (name, pressed_once)
+  }
+}
+
+test "an arrow goes on for as long as it's held, and so do Undo and Redo" {
+  tab = open_tab("/")
+  select(tab, "C1")
+  hold_for_two(tab, "right")
+  press_keys(tab, "3 4")
+  tab.key_down("ctrl")
+  hold_for_two(tab, "z")
+  expect cell(tab, "C3") == "carries 12"
+  tab.key_down("shift")
+  hold_for_two(tab, "z")
+  expect cell(tab, "C3") == "depth 3, speed 4, carries 12"
+}
+
+fn hold_for_two(tab: BrowserTab, name: Str) {
+  tab.key_down(name)
+  tab.key_repeat(name)
+  tab.key_up(name)
 }
