@@ -27,7 +27,9 @@ var listener = shortcuts.Listener()
 
 pub fn press(event: KeyEvent) {
   if digit_of(event) is some(digit) { return game.type_digit(digit) }
-  match @listener.press(event, commands + unlisted) else return {
+  order = @listener.press(event, commands + unlisted) else return
+  if event.repeat and not repeats_while_held(order) { return }
+  match order {
     :move(down, right) => {
       game.select(Spot { row: game.selected.row + down, column: game.selected.column + right })
       focus_selection()
@@ -42,6 +44,8 @@ pub fn press(event: KeyEvent) {
     :redo => game.step_forward()
   }
 }
+
+fn repeats_while_held(order: Order) -> Bool { order is :move(_, _) | :undo | :redo }
 
 pub fn focus_selection() { Window.focus("cell-{cell_name(game.selected)}") }
 
