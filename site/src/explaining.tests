@@ -70,3 +70,11 @@ test "a hint points out a mistake, and can rub it out" with test_tabs {
   tab.click("Rub it out")
   expect cell(tab, "C3") == "carries 12"
 }
+
+test "a double click on Hint points out a mistake, and leaves it there to be seen" with test_tabs {
+  tab = open_tab("/")
+  pick(tab, "C3", 4, 3)
+  tab.double_click("Hint")
+  expect cell(tab, "C3") == "depth 4, speed 3, carries 12"
+  expect said(tab).ends_with("what’s written here isn’t right.")
+}
