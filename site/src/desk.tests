@@ -1,5 +1,5 @@
-import test_tabs { css, open_tab }
-import ./playing { cell, gauges, pair_button, pick, said, select }
+import test_tabs { BrowserTab, css, open_tab }
+import ./playing { cell, gauges, pair_button, pick, press_keys, said, select }
 
 with test_tabs
 
@@ -79,4 +79,29 @@ test "the table has depths down its side, speeds along its top, and their produc
   button = tab.bounding_box(pair_button(2, 3))
   expect button.y == tab.bounding_box("Only the depth, 2").y
   expect button.x == tab.bounding_box(css(".pairs .speed", text: "3")).x
+}
+
+test "a double click on a tool does what one click does, unless it's Undo or Redo" {
+  set_time_limit(120s)
+  keys = each("3", "h", "4 h")  // The last tool is then Hint, Write it in or Rub it out.
+  (once, twice) = (open_tab("/"), open_tab("/", browser: "other"))
+  begin_with(once, keys)
+  for tool in once.texts(css(".tools button:enabled")) {
+    if tool is "Undo" | "Redo" { continue }
+    begin_with(once, keys)
+    once.click(tool)
+    begin_with(twice, keys)
+    twice.double_click(tool)
+    expect (tool, twice.screen()) == (tool, once.screen())
+  }
+}
+
+fn begin_with(tab: BrowserTab, keys: Str) {
+  tab.reload()
+  for name in ["B2", "A1"] {
+    select(tab, name)
+    tab.press("backspace")
+  }
+
+  press_keys(tab, keys)
 }
