@@ -1,6 +1,7 @@
 // Where the player works: a word about the selected cell, the table of pairs, and the tools.
 import icons { Icon }
 import ./advice
+import ./clicks { is_first_click }
 import ./explaining { explain }
 import ./game
 import ./pair_table { PairTable }
@@ -51,7 +52,11 @@ view Tools() {
     <button class="ghost" disabled={not game.can_redo} on.click={game.step_forward()}>
       <Icon name={icons.redo_2}/>"Redo"
     </button>
-    <button class="hint" class.primary={game.aside is some(:hint(_))} on.click={game.ask_dipper()}>
+    <button
+      class="hint"
+      class.primary={game.aside is some(:hint(_))}
+      on.click={if is_first_click(event) { game.ask_dipper() }}
+    >
       <Icon name={icons.bird}/>
       {@hint_label}
     </button>

@@ -1,10 +1,13 @@
 // What takes the desk's place once a survey is finished.
 import icons { Icon }
+import ./clicks { is_first_click }
 import ./crossing
 import ./game
 import ./keyboard { focus_selection }
 import ./rules/reach { Reach }
 
+// These buttons appear where the table was, so a double click on the last pair can land on one.
+// Stet drops its second half for half a second, and `is_first_click` catches a slower one.
 pub view Finale() {
   <section class="sheet" aria-label="Finished">
     <h2 tabindex="-1" autofocus>"{game.reach.title} is surveyed"</h2>
@@ -26,10 +29,6 @@ pub view Finale() {
     </div>
   </section>
 }
-
-// These buttons appear where the table was, so a double click on the last pair can land on one.
-// Stet drops its second half for half a second, and this catches a slower one.
-fn is_first_click(event: PointerEvent) -> Bool { event.click_count <= 1 }
 
 fn move_on(event: PointerEvent, reach: Reach) {
   proved require event.click_count < 2
