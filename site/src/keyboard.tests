@@ -91,3 +91,12 @@ fn hold_for_two(tab: BrowserTab, name: Str) {
   tab.key_repeat(name)
   tab.key_up(name)
 }
+
+test "Backspace takes back half a pencil mark, and leaves the cell's other marks" {
+  tab = open_tab("/")
+  select(tab, "C2")
+  press_keys(tab, "p 2 2 1 4 3 backspace")
+  expect cell(tab, "C2") == "maybe 1×4 or 2×2"
+  tab.press("backspace")
+  expect cell(tab, "C2") == "blank"
+}
