@@ -100,3 +100,20 @@ test "Backspace takes back half a pencil mark, and leaves the cell's other marks
   tab.press("backspace")
   expect cell(tab, "C2") == "blank"
 }
+
+test "no key that drops half a pencil mark changes what's written, unless it's Undo or Redo" {
+  set_time_limit(120s)
+  tab = open_tab("/")
+  select(tab, "C2")
+  press_keys(tab, each("2", "2 2", "p 2 2 1 4"))
+  written = cell(tab, "C2")
+  for command in (commands + unlisted).filter(it => it.id is not :undo | :redo) {
+    tab.click("Pencil")
+    select(tab, "C2")
+    tab.press("3")
+    expect said(tab).starts_with("Pencilling")
+    tab.press(command.keys)
+    expect (command.keys, cell(tab, "C2")) == (command.keys, written)
+    expect not said(tab).starts_with("Pencilling")
+  }
+}
