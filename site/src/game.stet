@@ -106,6 +106,11 @@ fn typed_depth() -> Measure? {
   none
 }
 
+// Half a pencil mark isn't in the cell yet, so taking it back leaves the cell alone.
+pub fn type_backspace() {
+  if @aside is some(:half_pencilled(_)) { @aside = none } else { write(:blank) }
+}
+
 // Asking once explains a step, and asking again takes it.
 pub fn ask_dipper() {
   if @aside is some(:hint(shown)) { return write(shown.entry()) }

@@ -35,7 +35,7 @@ pub fn press(event: KeyEvent) {
       focus_selection()
     }
     :swap_pen => game.set_pencilling(not game.is_pencilling)
-    :erase => game.write(:blank)
+    :erase => game.type_backspace()
     :hint => {
       game.ask_dipper()
       focus_selection()
