@@ -88,6 +88,16 @@ test "a tab that's behind can't reopen a survey that another has finished" {
   expect behind.stored(:local, "journal") == ahead.stored(:local, "journal")
 }
 
+// A test can't kill the browser, so this takes away what that can: the last minute of plain saves.
+test "work outlasts a crash" {
+  set_time_limit(120s)
+  tab = open_tab("/")
+  pick(tab, "A1", 3, 4)
+  for name in tab.stored_keys(:local) { tab.store(:local, name, none, is_heard: false) }
+  tab.reload()
+  expect cell(tab, "A1") == "depth 3, speed 4, carries 12"
+}
+
 test "a damaged save gives a fresh start" {
   set_time_limit(120s)
   tab = open_tab("/")
