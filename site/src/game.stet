@@ -10,7 +10,11 @@ import ./rules/reach { Reach }
 import ./rules/river { Measure, Pair }
 import ./rules/setter { set_puzzle }
 
-live journal = storage.slot("journal", Journal {}, on.outside_change: forget_steps())
+// The first edition saved in plain storage. A player who has no newer save carries on from that.
+live first_edition = storage.slot("journal", Journal {}, on.outside_change: forget_steps())
+
+// This area outlasts a crash, which can take the last minute of plain storage.
+live journal = storage.slot("journal", @first_edition.value, area: :unsent, on.outside_change: forget_steps())
 
 pub live reach = @journal.value.reach
 pub live number = progress_in(@reach).number

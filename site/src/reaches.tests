@@ -58,7 +58,7 @@ test "two tabs share one notebook, and neither can undo the other's work" {
 
 // Two tabs may save at the same moment, and one that's frozen isn't told of the other's saves.
 fn miss_the_work_of(other: BrowserTab, tab: BrowserTab) {
-  tab.store(:local, "journal", other.stored(:local, "journal"), is_heard: false)
+  tab.store(:unsent, "journal", other.stored(:unsent, "journal"), is_heard: false)
 }
 
 test "a tab that's behind doesn't wipe the cells that another has filled" {
@@ -85,7 +85,8 @@ test "a tab that's behind can't reopen a survey that another has finished" {
   if each(false, true) { ahead.click("Another survey here") }
   miss_the_work_of(ahead, behind)
   behind.press("2")
-  expect behind.stored(:local, "journal") == ahead.stored(:local, "journal")
+  expect ahead.stored(:unsent, "journal") is not none
+  expect behind.stored(:unsent, "journal") == ahead.stored(:unsent, "journal")
 }
 
 // A test can't kill the browser, so this takes away what that can: the last minute of plain saves.
@@ -102,7 +103,7 @@ test "a damaged save gives a fresh start" {
   set_time_limit(120s)
   tab = open_tab("/")
   pick(tab, "A1", 3, 4)
-  tab.store(:local, "journal", "soggy")
+  tab.store(:unsent, "journal", "soggy")
   tab.reload()
   expect cell(tab, "A1") == "carries 12"
 }
@@ -146,6 +147,30 @@ test "a save from the first edition opens with all its work" {
   expect cell(tab, "E6") == "carries 42, maybe 6×7 or 7×6"
   tab.click("The Gorge, no. 1")
   expect tab.texts(css(".badge")) == ["2 finished"]
+}
+
+test "new work is added to a first-edition save, and what's erased from one stays erased" {
+  set_time_limit(120s)
+  tab = open_blank_tab()
+  tab.store(:local, "journal", first_edition_save)
+  tab.visit("/")
+  pick(tab, "C3", 6, 4)
+  select(tab, "B5")
+  tab.click("Erase")
+  tab.reload()
+  expect cell(tab, "B5") == "carries 25"
+  expect cell(tab, "C3") == "depth 6, speed 4, carries 24"
+  expect cell(tab, "E6") == "carries 42, maybe 6×7 or 7×6"
+  go_to(tab, "spring")
+  expect tab.is_visible("The Spring, no. 3")
+}
+
+test "a hint is dropped when a first-edition tab that's still open changes the survey" {
+  set_time_limit(120s)
+  tab = open_tab("/")
+  tab.click("Hint")
+  tab.store(:local, "journal", first_edition_save)
+  expect tab.is_visible("The Gorge, no. 1") and tab.is_visible("Hint")
 }
 
 test "each reach says how large and how hard it is" {
