@@ -29,6 +29,15 @@ test "a hint doesn't follow the player to another reach" {
   expect tab.is_visible("Hint")
 }
 
+test "one stray press on Start over loses nothing" {
+  set_time_limit(120s)
+  tab = open_tab("/")
+  pick(tab, "A1", 3, 4)
+  tab.click("Start over")
+  tab.reload()
+  expect cell(tab, "A1") == "depth 3, speed 4, carries 12"
+}
+
 test "starting over can be undone" {
   set_time_limit(120s)
   tab = open_tab("/")
