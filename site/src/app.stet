@@ -1,5 +1,6 @@
 // The Dipper's River Survey, a puzzle of depths and speeds.
 import icons { Icon }
+import widgets/dialog
 import ./board { Board }
 import ./cutaway { Cutaway }
 import ./desk { Desk }
@@ -11,6 +12,9 @@ import ./keyboard
 import ./reaches { ReachDialog }
 
 with Lettering = Unheeded {}
+
+// Undo's history isn't saved, so a notebook is only wiped once the player has said yes.
+claim before game.start_over() { dialog.confirm returned true }
 
 view Page() {
   <main class="light" class.finished={game.is_done} on.keydown={keyboard.press(event)}>
