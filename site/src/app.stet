@@ -22,6 +22,7 @@ view Page() {
     <Board/>
     <Cutaway/>
     if game.is_done { <Finale/> } else { <Desk/> }
+    <dialog.ConfirmDialog/>
   </main>
 }
 
@@ -45,7 +46,7 @@ view Header() {
       class="ghost"
       aria-label="Start over"
       disabled={game.is_done or game.book.entries.is_empty()}
-      on.click={game.start_over()}
+      on.click={ask_to_start_over()}
     >
       <Icon name={icons.rotate_ccw}/>
       <span class="wide-only">"Start over"</span>
@@ -57,4 +58,14 @@ view Header() {
   </header>
   if @is_reading_rules { <HelpDialog on.close={@is_reading_rules = false}/> }
   if @is_choosing { <ReachDialog on.close={@is_choosing = false}/> }
+}
+
+action ask_to_start_over() {
+  skip if running
+
+  asked_about = copy game.book
+  is_sure = await dialog.confirm("Start this survey over?", detail: "All that you’ve written in it will be rubbed out.", accept: "Rub it all out", is_destructive: true)
+
+  // Another tab may have written more meanwhile, or gone to another survey.
+  if is_sure and game.book == asked_about { game.start_over() }
 }

@@ -34,6 +34,7 @@ test "one stray press on Start over loses nothing" {
   tab = open_tab("/")
   pick(tab, "A1", 3, 4)
   tab.click("Start over")
+  if each(false, true) { tab.click("Cancel") }
   tab.reload()
   expect cell(tab, "A1") == "depth 3, speed 4, carries 12"
 }
@@ -43,10 +44,22 @@ test "starting over can be undone" {
   tab = open_tab("/")
   pick(tab, "A1", 3, 4)
   tab.click("Start over")
+  tab.click("Rub it all out")
   expect cell(tab, "A1") == "carries 12"
   go_to(tab, "spring")
   tab.click("Undo")
   expect cell(tab, "A1") == "depth 3, speed 4, carries 12"
+}
+
+test "a yes to starting over doesn't wipe a survey that another tab has gone to meanwhile" {
+  set_time_limit(120s)
+  (asking, other) = (open_tab("/"), open_tab("/"))
+  pick(asking, "A1", 3, 4)
+  asking.click("Start over")
+  go_to(other, "beck")
+  pick(other, "A2", 3, 2)
+  asking.click("Rub it all out")
+  expect cell(asking, "A2") == "depth 3, speed 2, carries 6"
 }
 
 test "two tabs share one notebook, and neither can undo the other's work" {
