@@ -25,6 +25,12 @@ pub fn Journal.travel(edit self, reach: Reach) {
 
   claim @reach == reach and not @progress(reach).is_finished
 
+  // A new survey begins blank, and no other reach is touched.
+  claim if (old self).progress(reach).is_finished { @progress(reach).entries.is_empty() }
+  claim every other: Reach {
+    other == reach or identical(@progress(other), (old self).progress(other))
+  }
+
   @reach = reach
   last = @progress(reach)
   if last.is_finished { @reaches[reach] = Progress { number: last.number + 1 } }
