@@ -64,7 +64,12 @@ action ask_to_start_over() {
   skip if running
 
   asked_about = copy game.book
-  is_sure = await dialog.confirm("Start this survey over?", detail: "All that you’ve written in it will be rubbed out.", accept: "Rub it all out", is_destructive: true)
+  is_sure = await dialog.confirm(
+    "Start this survey over?",
+    detail: "All that you’ve written in it will be rubbed out.",
+    accept: "Rub it all out",
+    is_destructive: true,
+  )
 
   // Another tab may have written more meanwhile, or gone to another survey.
   if is_sure and game.book == asked_about { game.start_over() }

@@ -14,7 +14,8 @@ import ./rules/setter { set_puzzle }
 live first_edition = storage.slot("journal", Journal {}, on.outside_change: forget_steps())
 
 // This area outlasts a crash, which can take the last minute of plain storage.
-live journal = storage.slot("journal", @first_edition.value, area: :unsent, on.outside_change: forget_steps())
+live journal =
+  storage.slot("journal", @first_edition.value, area: :unsent, on.outside_change: forget_steps())
 
 pub live reach = @journal.value.reach
 pub live number = progress_in(@reach).number
