@@ -1,5 +1,5 @@
 import test_tabs { BrowserTab, css, open_tab }
-import ./playing { cell, gauges, pair_button, pick, press_keys, said, select }
+import ./playing { cell, gauges, nearly_pencil, pair_button, pick, press_keys, said, select }
 
 with test_tabs
 
@@ -104,4 +104,18 @@ fn begin_with(tab: BrowserTab, keys: Str) {
   }
 
   press_keys(tab, keys)
+}
+
+const only_ink = "Every cell has one pair, but only ink finishes a survey."
+
+test "the answer in pencil doesn't finish the survey, but one press inks it in" {
+  set_time_limit(120s)
+  tab = open_tab("/")
+  nearly_pencil(tab)
+  press_keys(tab, "3 4")
+  expect not tab.is_visible("The Spring is surveyed")
+  expect gauges(tab)[1] == "Row B carries 9 of 17"
+  expect said(tab) == only_ink
+  tab.click("Ink them in")
+  expect tab.is_visible("The Spring is surveyed")
 }

@@ -43,6 +43,13 @@ pub fn nearly_finish(tab: BrowserTab) {
   press_keys(tab, "3 4 right 2 1 down 3 3 right 2 down left 2 2 left 1 1")
 }
 
+// Pencils the first survey's answer in, all but C3. That's left selected, with the pencil in hand.
+pub fn nearly_pencil(tab: BrowserTab) {
+  tab.click("Pencil")
+  nearly_finish(tab)
+  select(tab, "C3")
+}
+
 pub fn finish(tab: BrowserTab) {
   nearly_finish(tab)
   pick(tab, "C3", 3, 4)
