@@ -16,6 +16,31 @@ test "however the brook is filled in, it's finished, or else the advice names a 
   }
 }
 
+test "with one pair in each cell and any in pencil, the advice says why the brook isn't finished" {
+  var inked = Notebook(brook_survey())
+  places = unfilled(inked)
+  for spot in places {
+    choices = by_factoring(inked.survey.clue(spot), 4)
+    if choices[each(0..choices.size)] is :water(chosen) { inked.write(spot, :ink(chosen)) }
+  }
+
+  // Each bit says whether one cell's pair is in pencil.
+  for bits in 1..(1 << places.size) {
+    var notebook = copy inked
+    for index, spot in places {
+      if (bits >> index) % 2 == 1 and inked.entry(spot) is :ink(chosen) {
+        notebook.write(spot, :pencil([chosen]))
+      }
+    }
+
+    for spot in spots(notebook.survey.clues) {
+      expect about_cell(notebook, spot)
+        == (broken_law(notebook, spot)
+          else "Every cell has one pair, but only ink finishes a survey.")
+    }
+  }
+}
+
 test "a row is too full once it leaves less than 1 for each empty cell" {
   var notebook = Notebook(Survey { flow: 10, limit: 4, clues: [[:lost, :lost, :lost]] })
   notebook.write(at(0, 0), :ink(pair(2, 4)))
