@@ -7,6 +7,10 @@ import ./wording { cell_name, row_letter }
 
 pub fn about_cell(notebook: Notebook, spot: Spot) -> Text {
   if broken_law(notebook, spot) is some(complaint) { return complaint }
+  if notebook.is_ready_to_ink() {
+    return "Every cell has one pair, but only ink finishes a survey."
+  }
+
   to_fill = unfilled(notebook).size
   if to_fill == 0 {
     complaints = spots(notebook.survey.clues).filter_map(other => broken_law(notebook, other))

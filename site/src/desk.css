@@ -29,6 +29,8 @@ h2 {
 
 p { flex: 1; max-height: 100%; overflow-y: auto; font-size: 0.95rem; line-height: 1.3 }
 
+.advice button { flex: none; touch-action: manipulation }
+
 .tools {
   display: flex;
   flex-direction: column;
@@ -46,6 +48,7 @@ p { flex: 1; max-height: 100%; overflow-y: auto; font-size: 0.95rem; line-height
   .advice { gap: 8px; height: 4.1rem; padding-bottom: 2px }
   h2 { width: 2.3rem; height: 2.3rem; font-size: 0.9rem }
   p { font-size: 0.8rem; line-height: 1.2 }
+  .advice button { padding-inline: 8px; font-size: 0.8rem }
   .tools { flex-direction: row; gap: 2px; width: auto; padding-top: 2px }
   .tools button { flex: 1; flex-direction: column; gap: 1px; height: auto; padding: 4px 0; font-size: 0.72rem }
   .hint { margin-top: 0 }

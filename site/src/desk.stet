@@ -4,6 +4,7 @@ import ./advice
 import ./clicks { is_first_click }
 import ./explaining { explain }
 import ./game
+import ./keyboard { focus_selection }
 import ./pair_table { PairTable }
 import ./wording { cell_name }
 
@@ -25,10 +26,19 @@ pub view Desk() {
     <div class="advice">
       <h2>{cell_name(game.selected)}</h2>
       <p id="advice" role="status">{@remark}</p>
+      if game.book.is_ready_to_ink() {
+        <button class="primary" on.click={ink_them_in()}>"Ink them in"</button>
+      }
     </div>
     <PairTable/>
     <Tools/>
   </section>
+}
+
+// The button goes once it's pressed, so the focus goes back to the board, or on to the finale.
+fn ink_them_in() {
+  game.ink_marks()
+  if not game.is_done { focus_selection() }
 }
 
 view Tools() {

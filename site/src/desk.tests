@@ -119,3 +119,86 @@ test "the answer in pencil doesn't finish the survey, but one press inks it in" 
   tab.click("Ink them in")
   expect tab.is_visible("The Spring is surveyed")
 }
+
+fn is_ink_offered(tab: BrowserTab) -> Bool {
+  is_offered = tab.is_visible("Ink them in")
+  expect (said(tab) == only_ink) == is_offered
+  is_offered
+}
+
+fn own_cells(tab: BrowserTab) -> List<Text> {
+  ["A1", "A2", "B2", "B3", "C1", "C2", "C3"].map(name => cell(tab, name))
+}
+
+test "wrong marks get the same offer, and one Undo takes back their inking" {
+  set_time_limit(120s)
+  tab = open_tab("/")
+  nearly_pencil(tab)
+  press_keys(tab, "4 3 p")
+  pick(tab, "A1", 3, 4)
+  expect is_ink_offered(tab)
+  tab.click("Ink them in")
+  expect own_cells(tab) == [
+    "depth 3, speed 4, carries 12",
+    "depth 2, speed 1, carries 2",
+    "depth 3, speed 3, carries 9",
+    "depth 2, speed 4, carries 8, too steep beside C3",
+    "depth 1, speed 1, carries 1",
+    "depth 2, speed 2, carries 4, too steep beside C3",
+    "depth 4, speed 3, carries 12, too steep beside B3, too steep beside C2",
+  ]
+  expect not tab.is_visible("The Spring is surveyed") and not is_ink_offered(tab)
+  tab.click("Undo")
+  expect own_cells(tab) == [
+    "depth 3, speed 4, carries 12",
+    "carries 2, maybe 2×1",
+    "carries 9, maybe 3×3",
+    "speed 4, maybe 2×4",
+    "carries 1, maybe 1×1",
+    "maybe 2×2",
+    "carries 12, maybe 4×3",
+  ]
+  expect is_ink_offered(tab)
+}
+
+test "ink isn't offered while a cell is blank, or has two marks or a lone depth" {
+  set_time_limit(120s)
+  tab = open_tab("/")
+  nearly_pencil(tab)
+  expect not is_ink_offered(tab)
+  press_keys(tab, "3 4 4 3")
+  expect not is_ink_offered(tab)
+  press_keys(tab, "4 3")
+  expect is_ink_offered(tab)
+  press_keys(tab, "left p 2")
+  expect cell(tab, "C2") == "depth 2" and not is_ink_offered(tab)
+}
+
+test "a hint, a refusal, half a mark or a complaint is said first, and the button stays" {
+  set_time_limit(120s)
+  tab = open_tab("/")
+  nearly_pencil(tab)
+  press_keys(tab, "3 4")
+  for (keys, words) in [
+    ("h", "Your notes allow"),
+    ("down down right right 9", "In this reach"),
+    ("3", "Pencilling in depth 3"),
+    ("left p 1 1", "Row C carries 14"),
+  ] {
+    press_keys(tab, keys)
+    expect said(tab).starts_with(words) and tab.is_visible("Ink them in")
+  }
+}
+
+test "the offer doesn't move the table, and can be taken by the keyboard" {
+  set_time_limit(120s)
+  tab = open_tab("/")
+  (width, height) = each((1280, 800), (390, 800))
+  tab.resize(width, height)
+  nearly_pencil(tab)
+  before = tab.bounding_box(css(".pairs"))
+  press_keys(tab, "4 3 tab")
+  expect tab.is_focused("Ink them in") and tab.bounding_box(css(".pairs")) == before
+  tab.press("enter")
+  expect cell(tab, "A2") == "depth 2, speed 1, carries 2" and tab.is_focused(css("#cell-C3"))
+}

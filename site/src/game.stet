@@ -84,6 +84,12 @@ pub fn pencil(pair: Pair) {
   take_step(changed.entries)
 }
 
+pub fn ink_marks() {
+  var changed = copy @book
+  changed.ink_marks()
+  take_step(changed.entries)
+}
+
 pub fn choose(pair: Pair) {
   if not can_write(:ink(pair)) {
     @aside = :refused(:ink(pair))

@@ -1,6 +1,6 @@
 // What the player has written on a survey.
 import json { Json }
-import ./grid { Spot, is_inside }
+import ./grid { Spot, is_inside, spots }
 import ./river { Cell, Measure, Pair }
 import ./survey { Survey, is_scrap_of }
 
@@ -118,6 +118,54 @@ pub fn Notebook.toggle_pencil(edit self, spot: Spot, pair: Pair) {
 
   in_order = pairs.sorted_by(mark => (mark.depth, mark.speed))
   @write(spot, if pairs.is_empty() { :blank } else { :pencil(in_order) })
+}
+
+// Whether inking the pencil marks would fill the notebook, with no choice left to make.
+pub fn Notebook.is_ready_to_ink(self) -> Bool {
+  spec has_one_pair_each = every spot: Spot {
+    if is_inside(@survey.clues, spot) and @survey.clue(spot) is not :boulder | :whole(_) {
+      @entry(spot) is :ink(_) | :pencil([_])
+    }
+  }
+
+  claim result == (has_one_pair_each and any spot: Spot { @entry(spot) is :pencil(_) })
+
+  to_fill = spots(@survey.clues).filter(spot => @cell(spot) is none)
+  not to_fill.is_empty() and to_fill.all(spot => @entry(spot) is :pencil([_]))
+}
+
+// Trying other pairs never changes the offer, so it can't be used to find the right ones.
+pub proof fn the_offer_gives_nothing_away(a: Notebook, b: Notebook) {
+  require a.survey == b.survey
+  require every spot: Spot {
+    match (a.entry(spot), b.entry(spot)) {
+      (:ink(_), :ink(_)) => true
+      (:pencil(these), :pencil(those)) => these.size == those.size
+      (this, that) => this == that
+    }
+  }
+
+  claim a.is_ready_to_ink() == b.is_ready_to_ink()
+}
+
+spec fn in_ink(entry: Entry) -> Entry {
+  if entry is :pencil([only]) { :ink(only) } else { entry }
+}
+
+// Inks each pencil mark that's alone in its cell.
+pub fn Notebook.ink_marks(edit self) {
+  claim @survey == old @survey
+  claim every spot: Spot { @entry(spot) == in_ink((old self).entry(spot)) }
+
+  places = spots(@survey.clues)
+  for at, spot in places {
+    invariant every other: Spot {
+      before = (old self).entry(other)
+      @entry(other) == if places[..at].has(other) { in_ink(before) } else { before }
+    }
+
+    if @entry(spot) is :pencil([only]) { @write(spot, :ink(only)) }
+  }
 }
 
 // What's in a cell, if the scraps or the player's ink say all of it.
