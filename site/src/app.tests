@@ -1,5 +1,6 @@
-import test_tabs { css, open_tab }
-import ./playing { cell, go_to, press_keys }
+import json
+import test_tabs { BoundingBox, BrowserTab, css, open_blank_tab, open_tab }
+import ./playing { cell, go_to, load_save, pair_button, press_keys }
 
 with test_tabs
 
@@ -23,6 +24,58 @@ test "on a phone, the largest survey and its table are in view together" {
   expect tab.bounding_box(css("#plan")) == tab.bounding_box(css(".board"))
   pairs = tab.bounding_box(css(".pairs"))
   expect tab.bounding_box(css("#cells")).y >= 0.0 and pairs.y + pairs.height <= 800.0
+}
+
+data Phone { tab: BrowserTab, width: Int, height: Int }
+
+fn sideways_phone(reach: Str, number: Int = 1) -> Phone {
+  (width, height) = each((667, 375), (844, 390))
+  tab = open_blank_tab()
+  tab.add_touch_screen()
+  tab.resize(width, height)
+  tab.visit("/")
+  load_save(tab, json.fill(`{"reach":?,"reaches":[[?,{"number":?}]]}`, reach, reach, number))
+  Phone { tab, width, height }
+}
+
+fn Phone.window(self) -> BoundingBox {
+  BoundingBox { x: 0.0, y: 0.0, width: F64(@width), height: F64(@height) }
+}
+
+fn lies_in(inner: BoundingBox, outer: BoundingBox) -> Bool {
+  outer.x <= inner.x
+    and outer.y <= inner.y
+    and inner.x + inner.width <= outer.x + outer.width
+    and inner.y + inner.height <= outer.y + outer.height
+}
+
+// The gauges are painted on the plan, within 0.85 of a cell to the right of the rows.
+fn gauges_box(tab: BrowserTab) -> BoundingBox {
+  cells = tab.bounding_box(css("#cells"))
+  BoundingBox {
+    ..cells,
+    x: cells.x + cells.width,
+    width: 0.85 * tab.bounding_box(css("#cell-A1")).width,
+  }
+}
+
+test "on a sideways phone, a move in the largest survey takes no scrolling" {
+  set_time_limit(120s)
+  phone = sideways_phone("gorge")
+  tab = phone.tab
+  for target in [
+    css("#cell-A1"), css("#cell-G6"), css("#advice"), pair_button(8, 8), "Undo", "Hint",
+  ] {
+    expect (target, lies_in(tab.bounding_box(target), phone.window())) == (target, true)
+  }
+
+  expect lies_in(gauges_box(tab), phone.window())
+  first = tab.bounding_box(css("#cell-A1"))
+  expect min(first.width, first.height) >= 40.0
+  tab.tap(css("#cell-B5"))
+  tab.tap(pair_button(5, 5))
+  expect cell(tab, "B5") == "depth 5, speed 5, carries 25"
+  expect tab.bounding_box(css("#cell-A1")) == first
 }
 
 test "random clicks, keys and reloads break nothing" {

@@ -37,6 +37,11 @@ pub fn go_to(tab: BrowserTab, reach: Str) {
   tab.click(css("#reach-{reach}"))
 }
 
+pub fn load_save(tab: BrowserTab, save: Str) {
+  tab.store(:unsent, "journal", save, is_heard: false)
+  tab.reload()
+}
+
 // Fills in the first survey, all but C3.
 pub fn nearly_finish(tab: BrowserTab) {
   select(tab, "A1")
