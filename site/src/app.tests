@@ -1,6 +1,7 @@
 import json
-import test_tabs { BoundingBox, BrowserTab, css, open_blank_tab, open_tab }
-import ./playing { cell, go_to, load_save, pair_button, press_keys }
+import test_tabs { BoundingBox, BrowserTab, css, open_blank_tab, open_tab, wait }
+import ./playing { cell, go_to, load_save, nearly_pencil, pair_button, press_keys, said }
+import ./rules/reach { Reach }
 
 with test_tabs
 
@@ -76,6 +77,72 @@ test "on a sideways phone, a move in the largest survey takes no scrolling" {
   tab.tap(pair_button(5, 5))
   expect cell(tab, "B5") == "depth 5, speed 5, carries 25"
   expect tab.bounding_box(css("#cell-A1")) == first
+}
+
+// Each of these is wholly in the window, at least `size` each way, and clear of the others.
+fn Phone.expect_in_view(self, parts: [(Str, F64)]) {
+  var earlier = List<BoundingBox>()
+  for (selector, size) in parts {
+    boxes = @tab.bounding_boxes(css(selector))
+    expect not boxes.is_empty()
+    for box in boxes {
+      expect (selector, lies_in(box, @window())) == (selector, true)
+      expect (selector, min(box.width, box.height) >= size) == (selector, true)
+      expect (selector, earlier.filter(other => other.overlaps(box))) == (selector, [])
+    }
+
+    earlier.extend(boxes)
+  }
+
+  expect not @tab.overflows_horizontally(css("html"))
+}
+
+fn Phone.expect_playable(self) {
+  @expect_in_view([
+    ("#cells button", 40.0),
+    (".pairs button", 20.0),
+    (".tools button", 20.0),
+    ("main > header > button", 20.0),
+    (".advice > *", 10.0),
+  ])
+  plan = @tab.bounding_box(css("#plan"))
+  expect lies_in(gauges_box(@tab), plan) and lies_in(plan, @window())
+
+  // Words that had to scroll would fill their box.
+  expect @tab.bounding_box(css("#advice")).height + 12.0 <= @tab.bounding_box(css(".advice")).height
+}
+
+test "on a sideways phone, every reach has all that a move needs in view, and large enough" {
+  set_time_limit(120s)
+  phone = sideways_phone("spring")
+  for reach in Reach.all {
+    go_to(phone.tab, reach.name)
+    phone.expect_playable()
+  }
+}
+
+// The longest hint in The Gorge's first 400 surveys has only four more letters than this one.
+test "on a sideways phone, a long hint is in view beside the largest table" {
+  set_time_limit(120s)
+  phone = sideways_phone("gorge", number: 40)
+  phone.tab.set_frame_rate(1)
+  for _ in 0..=50 { phone.tab.press("h") }
+  expect said(phone.tab).char_count() == 163
+  phone.expect_playable()
+}
+
+test "on a sideways phone, the offer of ink fits, and then the crossing is in view" {
+  set_time_limit(120s)
+  phone = sideways_phone("spring")
+  tab = phone.tab
+  nearly_pencil(tab)
+  before = tab.bounding_box(css(".pairs"))
+  press_keys(tab, "3 4")
+  phone.expect_playable()
+  expect tab.bounding_box(css(".pairs")) == before
+  tab.tap("Ink them in")
+  wait(100ms)
+  phone.expect_in_view([("#section", 150.0), ("#plan", 150.0), (".sheet button", 20.0)])
 }
 
 test "random clicks, keys and reloads break nothing" {
