@@ -84,3 +84,34 @@ dialog h2 { font: italic 700 1.5rem var(--font-heading) }
   h1 { padding-inline: 4px; font-size: 1.05rem; line-height: 1 }
   .sheet { padding: 4px 8px 6px }
 }
+
+/* On a sideways phone the board has the window's whole height, and the header moves over the table. */
+@media (orientation: landscape) and (max-width: 1000px) and (max-height: 500px) {
+  main {
+    grid-template:
+      "board header" 34px
+      "board sheet" max(100dvh - 46px, 274px)
+      "section section" 80dvh
+      / minmax(0, 1fr) minmax(340px, 1.1fr);
+    gap: 4px;
+    height: auto;
+    min-height: 0;
+    padding: 4px;
+  }
+
+  main.finished {
+    grid-template:
+      "board header" 34px
+      "board section" minmax(100px, 1fr)
+      "board sheet" auto
+      / minmax(0, 1fr) minmax(340px, 1.1fr);
+    height: 100dvh;
+  }
+
+  main > header { gap: 0 }
+  main > header > button { height: 34px; min-height: 0; padding-inline: 9px; font-size: 0.85rem }
+  #reach svg:first-child, hgroup p, main > header .wide-only { display: none }
+  hgroup { max-height: 100%; overflow: hidden }
+  h1 { padding-inline: 4px; font-size: 0.95rem; line-height: 1.1 }
+  .sheet { padding: 2px 6px 6px }
+}

@@ -14,3 +14,7 @@ figcaption {
   font-weight: 700;
   white-space: nowrap;
 }
+
+@media (orientation: landscape) and (max-width: 1000px) and (max-height: 500px) {
+  figcaption { top: 4px; padding: 1px 10px; font-size: 0.8rem }
+}

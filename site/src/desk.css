@@ -53,3 +53,28 @@ p { flex: 1; max-height: 100%; overflow-y: auto; font-size: 0.95rem; line-height
   .tools button { flex: 1; flex-direction: column; gap: 1px; height: auto; padding: 4px 0; font-size: 0.72rem }
   .hint { margin-top: 0 }
 }
+
+/* The table has room for its rows first, and the words have the rest. */
+@media (orientation: landscape) and (max-width: 1000px) and (max-height: 500px) {
+  .desk {
+    --table-height: clamp(210px, 100dvh - 142px, 290px);
+    grid-template: minmax(0, 1fr) auto / minmax(0, 1fr) auto;
+    gap: 2px 6px;
+  }
+
+  .advice { gap: 8px; height: auto; padding-bottom: 0 }
+  h2 { width: 2.1rem; height: 2.1rem; margin: 0; font-size: 0.85rem }
+  p { margin: 0; font-size: 0.78rem; line-height: 1.2 }
+  .advice button { padding-inline: 8px; font-size: 0.8rem }
+  .tools { flex-direction: column; gap: 2px; width: 5.4rem; padding-top: 2px }
+
+  .tools button {
+    flex: 1;
+    flex-direction: row;
+    gap: 4px;
+    height: auto;
+    min-height: 0;
+    padding: 0 5px;
+    font-size: 0.72rem;
+  }
+}
