@@ -1,5 +1,5 @@
 import test_tabs { BrowserTab, css, open_blank_tab, open_tab }
-import ./playing { cell, finish, gauges, go_to, pick, select }
+import ./playing { cell, finish, gauges, go_to, pick, press_keys, said, select }
 import ./rules/grid { spots }
 import ./rules/notebook { Notebook }
 import ./rules/setter { set_puzzle }
@@ -97,6 +97,23 @@ test "a tab that's behind doesn't wipe the cells that another has filled" {
   behind.reload()
   expect cell(behind, "A1") == "depth 3, speed 4, carries 12"
   expect cell(behind, "A2") == "depth 2, carries 2"
+}
+
+const dropped = "Another tab changed this survey, so that move wasn't made. Choose a cell to go on."
+
+test "the rest of a pair whose first digit was dropped doesn't spoil another tab's entry" {
+  set_time_limit(120s)
+  (behind, ahead) = (open_tab("/"), open_tab("/", browser: "ahead"))
+  select(behind, "C2")
+  pick(ahead, "C2", 2, 2)
+  miss_the_work_of(ahead, behind)
+  press_keys(behind, "1 4")
+  expect cell(behind, "C2") == "depth 2, speed 2, carries 4"
+  expect behind.stored(:unsent, "journal") == ahead.stored(:unsent, "journal")
+  expect said(behind) == dropped
+  select(behind, "C2")
+  press_keys(behind, "1 4")
+  expect cell(behind, "C2") == "depth 1, speed 4, carries 4"
 }
 
 test "a tab that's behind can't reopen a survey that another has finished" {
