@@ -1,5 +1,5 @@
 import test_tabs { BrowserTab, css, open_blank_tab, open_tab }
-import ./playing { cell, finish, gauges, go_to, pick, press_keys, said, select }
+import ./playing { cell, dropped, finish, gauges, go_to, pick, press_keys, said, select }
 import ./rules/grid { spots }
 import ./rules/notebook { Notebook }
 import ./rules/setter { set_puzzle }
@@ -60,6 +60,7 @@ test "a yes to starting over doesn't wipe a survey that another tab has gone to 
   pick(other, "A2", 3, 2)
   asking.click("Rub it all out")
   expect cell(asking, "A2") == "depth 3, speed 2, carries 6"
+  expect said(asking) == dropped
 }
 
 test "two tabs share one notebook, and neither can undo the other's work" {
@@ -98,8 +99,6 @@ test "a tab that's behind doesn't wipe the cells that another has filled" {
   expect cell(behind, "A1") == "depth 3, speed 4, carries 12"
   expect cell(behind, "A2") == "depth 2, carries 2"
 }
-
-const dropped = "Another tab changed this survey, so that move wasn't made. Choose a cell to go on."
 
 test "the rest of a pair whose first digit was dropped doesn't spoil another tab's entry" {
   set_time_limit(120s)
