@@ -14,7 +14,7 @@ import ./reaches { ReachDialog }
 with Lettering = Unheeded {}
 
 // Undo's history isn't saved, so a notebook is only wiped once the player has said yes.
-claim before game.start_over() { dialog.confirm returned true }
+claim before game.start_over(_) { dialog.confirm returned true }
 
 view Page() {
   <main class="light" class.finished={game.is_done} on.keydown={keyboard.press(event)}>
@@ -71,6 +71,5 @@ action ask_to_start_over() {
     is_destructive: true,
   )
 
-  // Another tab may have written more meanwhile, or gone to another survey.
-  if is_sure and game.book == asked_about { game.start_over() }
+  if is_sure { game.start_over(asked_about) }
 }

@@ -13,6 +13,9 @@ live remark = match game.aside {
   some(:half_pencilled(depth)) => "Pencilling in depth {depth}. Now type its speed."
   some(:refused(typed)) => advice.about_refusal(game.book.survey, game.selected, typed)
   some(:hint(hint)) => explain(hint, game.book)
+  some(:move_dropped) =>
+    "Another tab changed this survey, so that move wasn't made. Choose a cell to go on."
+  some(:reach_changed) => "Another tab has moved to this reach. Choose a cell to go on."
 }
 
 live hint_label = match game.aside {

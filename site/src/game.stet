@@ -11,11 +11,11 @@ import ./rules/river { Measure, Pair }
 import ./rules/setter { set_puzzle }
 
 // The first edition saved in plain storage. A player who has no newer save carries on from that.
-live first_edition = storage.slot("journal", Journal {}, on.outside_change: forget_steps())
+live first_edition = storage.slot("journal", Journal {}, on.outside_change: catch_up())
 
 // This area outlasts a crash, which can take the last minute of plain storage.
 live journal =
-  storage.slot("journal", @first_edition.value, area: :unsent, on.outside_change: forget_steps())
+  storage.slot("journal", @first_edition.value, area: :unsent, on.outside_change: catch_up())
 
 pub live reach = @journal.value.reach
 pub live number = progress_in(@reach).number
@@ -37,9 +37,17 @@ pub live selected = match @picked {
 pub var is_pencilling = false
 
 // What the notebook has to say in place of its usual advice. It lasts until the next thing is done.
-pub type Aside = half_pencilled(depth: Measure) | refused(Entry) | hint(Hint)
+pub type Aside =
+  | half_pencilled(depth: Measure)
+  | refused(Entry)
+  | hint(Hint)
+  | move_dropped
+  | reach_changed
 
 pub var aside: Aside? = none
+
+// A move has brought another tab's work to light, so the next digit wasn't meant for what's shown.
+live is_interrupted = @aside is some(:move_dropped | :reach_changed)
 
 var history = undo.History<Entries>.new()
 pub live can_undo = @history.can_undo()
@@ -52,12 +60,13 @@ pub fn travel(place: Reach) {
   @journal.change(it => it.travel(place))
   @picked = none
   @is_pencilling = false
-  forget_steps()
-}
-
-fn forget_steps() {
   @history.clear()
   @aside = none
+}
+
+fn catch_up() {
+  @history.clear()
+  if not @is_interrupted { @aside = none }
 }
 
 pub fn select(spot: Spot) {
@@ -102,6 +111,7 @@ pub fn choose(pair: Pair) {
 
 // A digit is whichever number the cell is missing, and the depth comes first.
 pub fn type_digit(digit: Measure) {
+  if @is_interrupted { return }
   match (@book.survey.clue(@selected), typed_depth()) {
     (:speed(speed), _) => choose(Pair { depth: digit, speed })
     (:depth(depth), _) | (_, some(depth)) => choose(Pair { depth, speed: digit })
@@ -130,7 +140,10 @@ pub fn ask_dipper() {
   @aside = :hint(found)
 }
 
-pub fn start_over() { take_step(Map()) }
+// Another tab may have written more since the player was asked, or gone to another survey.
+pub fn start_over(asked_about: Notebook) {
+  if @book == asked_about { take_step(Map()) } else { @aside = :move_dropped }
+}
 
 pub fn step_back() {
   var restored = copy @book.entries
@@ -155,5 +168,5 @@ fn keep(changed: Entries) {
   finishes = is_finished(Notebook(@puzzle.survey, changed))
   is_kept = @journal.change(it => it.record(place, seen, changed, finishes))
   if finishes or not is_kept { @history.clear() }
-  @aside = none
+  @aside = if not is_kept { :move_dropped } else if @reach != place { :reach_changed } else { none }
 }

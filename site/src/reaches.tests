@@ -94,6 +94,7 @@ test "a tab that's behind doesn't wipe the cells that another has filled" {
   expect cell(behind, "A2") == "carries 2" and behind.is_disabled("Undo")
 
   // That key only brought it up to date.
+  select(behind, "A2")
   behind.press("2")
   behind.reload()
   expect cell(behind, "A1") == "depth 3, speed 4, carries 12"
