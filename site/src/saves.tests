@@ -1,0 +1,55 @@
+// Saves that no play could have written.
+import test_tabs { BrowserTab, css, open_tab }
+import ./playing { cell, finish, go_to, load_save, pick }
+
+with test_tabs
+
+fn badges(tab: BrowserTab) -> List<Text> {
+  tab.click(css("#reach"))
+  expect tab.count(css("dialog li")) == 6
+  shown = tab.texts(css(".badge"))
+  tab.click("Close")
+  shown
+}
+
+fn finish_unmarked(tab: BrowserTab) -> Text {
+  finish(tab)
+  save = tab.stored(:unsent, "journal") else panic("nothing was saved")
+  expect save.contains(`"is_finished":true`)
+  save.replace(`"is_finished":true`, `"is_finished":false`)
+}
+
+test "a finished survey that's saved as unfinished counts, and can be left for the next" {
+  set_time_limit(120s)
+  tab = open_tab("/")
+  load_save(tab, finish_unmarked(tab))
+  expect tab.is_visible("The Spring is surveyed")
+  tab.click("Another survey here")
+  expect tab.is_visible("The Spring, no. 2") and tab.is_disabled("Start over")
+  expect badges(tab) == ["1 finished"]
+}
+
+fn save_with_spring(number: Str, is_finished: Bool) -> Text {
+  `{"reach":"spring","reaches":[["spring",{"number":`
+    + number
+    + `,"is_finished":`
+    + "{is_finished}"
+    + `,"entries":[[{"row":0,"column":0},{"ink":{"depth":3,"speed":4}}]]}],`
+    + `["beck",{"number":1,"entries":[[{"row":0,"column":1},{"ink":{"depth":3,"speed":2}}]]}]]}`
+}
+
+test "a reach whose number is out of range was never played, and the others keep their work" {
+  set_time_limit(120s)
+  tab = open_tab("/")
+  number = each("-9223372036854775808", "0", "9223372036854775807")
+  for is_finished in [false, true] {
+    load_save(tab, save_with_spring(number, is_finished))
+    expect badges(tab) == []
+    expect tab.is_visible("The Spring, no. 1") and cell(tab, "A1") == "carries 12"
+    pick(tab, "A2", 2, 1)
+    tab.reload()
+    expect cell(tab, "A2") == "depth 2, speed 1, carries 2"
+    go_to(tab, "beck")
+    expect cell(tab, "A2") == "depth 3, speed 2, carries 6"
+  }
+}
