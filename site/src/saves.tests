@@ -29,6 +29,30 @@ test "a finished survey that's saved as unfinished counts, and can be left for t
   expect badges(tab) == ["1 finished"]
 }
 
+test "however an unmarked survey comes on show and is left, it counts once" {
+  set_time_limit(120s)
+  tab = open_tab("/")
+  tab.set_frame_rate(1)
+  save = finish_unmarked(tab)
+  arrival = each("reload", "other tab", "travel")
+  for way_out in ["On to Alder Beck", "Another survey here", "spring", "ford"] {
+    load_save(tab, match arrival {
+      "reload" => copy save
+      "travel" => save.replace(`"reach":"spring"`, `"reach":"beck"`)
+      else => "\{}"
+    })
+
+    if arrival == "other tab" { tab.store(:unsent, "journal", save) }
+    if arrival == "travel" { go_to(tab, "spring") }
+    expect tab.is_visible("The Spring is surveyed") and badges(tab) == ["1 finished"]
+    if way_out is "spring" | "ford" { go_to(tab, way_out) } else { tab.click(way_out) }
+    tab.reload()
+    go_to(tab, "spring")
+    expect (way_out, tab.texts(css("#reach"))) == (way_out, ["The Spring, no. 2"])
+    expect badges(tab) == ["1 finished"]
+  }
+}
+
 fn save_with_spring(number: Str, is_finished: Bool) -> Text {
   `{"reach":"spring","reaches":[["spring",{"number":`
     + number

@@ -12,7 +12,15 @@ pub fn Progress.finished_count(self) -> Int {
 
 pub data Journal is Json { reach: Reach = :spring, reaches: Map<Reach, Progress> = Map() }
 
-pub fn Journal.progress(self, reach: Reach) -> Progress { @reaches.get(reach) else Progress {} }
+pub fn Journal.progress(self, reach: Reach) -> Progress {
+  // A reach whose number is out of range was never played. Any other has all that was saved.
+  claim identical(result, match @reaches.get(reach) {
+    some(saved) if 1 <= saved.number <= 1_000_000_000 => saved
+    else => Progress { number: 1, entries: Map(), is_finished: false }
+  })
+
+  @reaches.get(reach) else Progress {}
+}
 
 // Goes to a reach's unfinished survey, which is a new one if its last was finished.
 pub fn Journal.travel(edit self, reach: Reach) {
