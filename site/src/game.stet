@@ -4,18 +4,24 @@ import extra/undo
 import ./rules/checking { is_finished }
 import ./rules/grid { Spot, is_inside }
 import ./rules/hint { Hint, find_hint }
-import ./rules/journal { Journal, Progress }
+import ./rules/journal { Journal, Progress, read_journal }
 import ./rules/notebook { Entries, Entry, Notebook, accepts }
 import ./rules/reach { Reach }
 import ./rules/river { Measure, Pair }
 import ./rules/setter { set_puzzle }
 
 // The first edition saved in plain storage. A player who has no newer save carries on from that.
-live first_edition = storage.slot("journal", Journal {}, on.outside_change: catch_up())
+live first_edition =
+  storage.slot("journal", Journal {}, from_text: read_journal, on.outside_change: catch_up())
 
 // This area outlasts a crash, which can take the last minute of plain storage.
-live journal =
-  storage.slot("journal", @first_edition.value, area: :unsent, on.outside_change: catch_up())
+live journal = storage.slot(
+  "journal",
+  @first_edition.value,
+  from_text: read_journal,
+  area: :unsent,
+  on.outside_change: catch_up(),
+)
 
 pub live reach = @journal.value.reach
 pub live number = progress_in(@reach).number
@@ -54,6 +60,16 @@ pub live can_undo = @history.can_undo()
 pub live can_redo = @history.can_redo()
 
 pub fn progress_in(place: Reach) -> Progress { @journal.value.progress(place) }
+
+// The journal goes by a survey's mark, which a damaged save may lack.
+task mark_finished {
+  run while @is_done and not progress_in(@reach).is_finished
+  restart on progress_in(@reach)
+
+  place = @reach
+  seen = progress_in(place)
+  _ = @journal.change(it => it.record(place, seen, seen.entries, true))
+}
 
 pub fn travel(place: Reach) {
   if place == @reach and not @is_done { return }

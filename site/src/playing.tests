@@ -8,7 +8,8 @@
 //     carries 1    blank       carries 12     1×1       2×2   3×4
 import test_tabs { BrowserTab, css }
 
-pub const dropped = "Another tab changed this survey, so that move wasn't made. Choose a cell to go on."
+pub const dropped =
+  "Another tab changed this survey, so that move wasn't made. Choose a cell to go on."
 
 pub fn cell(tab: BrowserTab, name: Str) -> Text {
   label = tab.attribute(css("#cell-{name}"), "aria-label") else panic("the cell has no label")

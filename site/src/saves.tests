@@ -65,7 +65,8 @@ fn save_with_spring(number: Str, is_finished: Bool) -> Text {
 test "a reach whose number is out of range was never played, and the others keep their work" {
   set_time_limit(120s)
   tab = open_tab("/")
-  number = each("-9223372036854775808", "0", "9223372036854775807")
+  number =
+    each("-9223372036854775808", "0", "1000000001", "9223372036854775807", "9223372036854775808")
   for is_finished in [false, true] {
     load_save(tab, save_with_spring(number, is_finished))
     expect badges(tab) == []
@@ -76,4 +77,17 @@ test "a reach whose number is out of range was never played, and the others keep
     go_to(tab, "beck")
     expect cell(tab, "A2") == "depth 3, speed 2, carries 6"
   }
+}
+
+test "the last number can be played, and after it the reach begins again" {
+  set_time_limit(120s)
+  tab = open_tab("/")
+  load_save(tab, save_with_spring("999999999", true))
+  go_to(tab, "beck")
+  go_to(tab, "spring")
+  expect tab.is_visible("The Spring, no. 1000000000") and badges(tab) == ["999999999 finished"]
+  while not tab.is_visible("The Spring is surveyed") { tab.press("h") }
+  expect badges(tab) == ["1000000000 finished"]
+  tab.click("Another survey here")
+  expect tab.is_visible("The Spring, no. 1") and badges(tab) == []
 }

@@ -3,6 +3,8 @@ import json { Json }
 import ./notebook { Entries }
 import ./reach { Reach }
 
+const last_number = 1_000_000_000
+
 // The survey that's open in one reach. Those with lower numbers have all been finished.
 pub data Progress is Json { number: Int = 1, entries: Entries = Map(), is_finished: Bool = false }
 
@@ -19,16 +21,20 @@ pub fn Journal.progress(self, reach: Reach) -> Progress {
     else => Progress { number: 1, entries: Map(), is_finished: false }
   })
 
-  @reaches.get(reach) else Progress {}
+  if @reaches.get(reach) is some(saved) and 1 <= saved.number <= last_number { return saved }
+  Progress {}
 }
 
 // Goes to a reach's unfinished survey, which is a new one if its last was finished.
 pub fn Journal.travel(edit self, reach: Reach) {
-  // Traveling never loses unfinished work, and never changes how many surveys are finished.
+  // Traveling never loses unfinished work, and never changes how many surveys are finished, except
+  // that a reach begins again once its last number has been finished.
   claim every other: Reach {
     before = (old self).progress(other)
+    begins_again = other == reach and before.finished_count() == last_number
     (before.is_finished or identical(@progress(other), before))
-      and @progress(other).finished_count() == before.finished_count()
+      and @progress(other).finished_count()
+        == if begins_again { 0 } else { before.finished_count() }
   }
 
   claim @reach == reach and not @progress(reach).is_finished
@@ -67,4 +73,23 @@ pub fn Journal.record(
   if @progress(reach) != seen { return false }
   @reaches[reach] = Progress { number: seen.number, entries, is_finished }
   true
+}
+
+pub fn read_journal(save: Str) -> Journal? {
+  json.decode_saved<Journal>(save) catch _ { return salvage(save) }
+}
+
+data Outline is Json { reach: Reach = :spring, reaches: Map<Reach, json.RawJson> = Map() }
+
+// Reads each reach by itself, so that a number too large for an Int costs no other its work.
+fn salvage(save: Str) -> Journal? {
+  outline = try json.try_decode<Outline>(save)
+  var journal = Journal { reach: outline.reach }
+  for reach, saved in outline.reaches {
+    if json.try_decode<Progress>(saved.text()) is some(progress) {
+      journal.reaches[reach] = progress
+    }
+  }
+
+  journal
 }
