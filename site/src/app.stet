@@ -2,6 +2,7 @@
 import icons { Icon }
 import widgets/dialog
 import ./board { Board }
+import ./crossing
 import ./cutaway { Cutaway }
 import ./desk { Desk }
 import ./drawing/lettering { Lettering, Unheeded }
@@ -15,6 +16,10 @@ with Lettering = Unheeded {}
 
 // Undo's history isn't saved, so a notebook is only wiped once the player has said yes.
 claim before game.start_over(_) { dialog.confirm returned true }
+
+// The finale's buttons can only act through the two functions that refuse a second click.
+claim never uses game.travel except [finale.move_on, reaches.choose]
+claim never uses crossing.set_out except [finale.watch, crossing.celebrate]
 
 view Page() {
   <main class="light" class.finished={game.is_done} on.keydown={keyboard.press(event)}>

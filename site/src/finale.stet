@@ -7,7 +7,7 @@ import ./keyboard { focus_selection }
 import ./rules/reach { Reach }
 
 // These buttons appear where the table was, so a double click on the last pair can land on one.
-// Stet drops its second half for half a second, and `is_first_click` catches a slower one.
+// Stet drops its second half for half a second, and `is_first_click` catches any that gets by.
 pub view Finale() {
   <section class="sheet" aria-label="Finished">
     <h2 tabindex="-1" autofocus>"{game.reach.title} is surveyed"</h2>

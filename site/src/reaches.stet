@@ -25,7 +25,7 @@ pub view ReachDialog(on.close) {
             aria-current={reach == game.reach}
             autofocus={reach == game.reach}
             on.click={
-              game.travel(reach)
+              choose(reach)
               on.close()
             }
           >
@@ -40,3 +40,6 @@ pub view ReachDialog(on.close) {
     <footer><button on.click={on.close()}>"Close"</button></footer>
   </dialog.Dialog>
 }
+
+// This has a name so that app.stet can list it among the ways to travel.
+fn choose(reach: Reach) { game.travel(reach) }
