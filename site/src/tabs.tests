@@ -21,10 +21,13 @@ const their_save = `{"reach":"spring","reaches":[["spring",{"number":1,"entries"
   + `[{"row":2,"column":1},{"ink":{"depth":2,"speed":2}}]],"is_finished":false}]]}`
 
 // Leaves C2 selected, in a notebook where every kind of move can be made.
-fn fall_behind(tab: BrowserTab) {
-  load_save(tab, "\{}")
+fn prepare(tab: BrowserTab) {
   select(tab, "A1")
   press_keys(tab, "p 3 4 right 2 1 down 3 3 right 2 down 3 4 left left 1 1 right p 3 3 4 ctrl+z")
+}
+
+fn fall_behind(tab: BrowserTab) {
+  prepare(tab)
   tab.store(:unsent, "journal", their_save, is_heard: false)
 }
 
@@ -52,6 +55,22 @@ test "whichever move is dropped, the notebook says so, and digits then write not
   expect said(tab) == dropped
   press_keys(tab, "4 1 9")
   expect said(tab) == dropped and tab.stored(:unsent, "journal") == their_save
+}
+
+test "the second half of a double click doesn't make the move that the first half couldn't" {
+  set_time_limit(120s)
+  tab = open_tab("/")
+  tab.set_frame_rate(1)
+  target = each(pair_button(1, 4), "Only the depth, 1", "Erase", "Ink them in")
+  prepare(tab)
+
+  // The other tab only changes C2's ink, so the same button is still there for the second half.
+  mine = tab.stored(:unsent, "journal") else panic("nothing was saved")
+  theirs = mine.replace(`{"ink":{"depth":3,"speed":3}}`, `{"ink":{"depth":2,"speed":2}}`)
+  tab.store(:unsent, "journal", theirs, is_heard: false)
+  tab.double_click(target)
+  expect cell(tab, "C2") == "depth 2, speed 2, carries 4"
+  expect said(tab) == dropped and tab.stored(:unsent, "journal") == theirs
 }
 
 test "the message stays when news of the other tab arrives, however late" {
