@@ -1,7 +1,7 @@
 // Where the player works: a word about the selected cell, the table of pairs, and the tools.
 import icons { Icon }
 import ./advice
-import ./clicks { is_first_click }
+import ./clicks { is_first_click, may_write }
 import ./explaining { explain }
 import ./game
 import ./keyboard { focus_selection }
@@ -30,7 +30,7 @@ pub view Desk() {
       <h2>{cell_name(game.selected)}</h2>
       <p id="advice" role="status">{@remark}</p>
       if game.book.is_ready_to_ink() {
-        <button class="primary" on.click={ink_them_in()}>"Ink them in"</button>
+        <button class="primary" on.click={if may_write(event) { ink_them_in() }}>"Ink them in"</button>
       }
     </div>
     <PairTable/>
@@ -55,7 +55,7 @@ view Tools() {
     <button
       class="ghost"
       disabled={game.book.entry(game.selected) == :blank}
-      on.click={game.write(:blank)}
+      on.click={if may_write(event) { game.write(:blank) }}
     >
       <Icon name={icons.eraser}/>"Erase"
     </button>

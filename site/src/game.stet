@@ -53,7 +53,7 @@ pub type Aside =
 pub var aside: Aside? = none
 
 // A move has brought another tab's work to light, so the next digit wasn't meant for what's shown.
-live is_interrupted = @aside is some(:move_dropped | :reach_changed)
+pub live is_interrupted = @aside is some(:move_dropped | :reach_changed)
 
 var history = undo.History<Entries>.new()
 pub live can_undo = @history.can_undo()
