@@ -30,7 +30,9 @@ pub view Desk() {
       <h2>{cell_name(game.selected)}</h2>
       <p id="advice" role="status">{@remark}</p>
       if game.book.is_ready_to_ink() {
-        <button class="primary" on.click={if may_write(event) { ink_them_in() }}>"Ink them in"</button>
+        <button class="primary" on.click={if may_write(event) { ink_them_in() }}>
+          "Ink them in"
+        </button>
       }
     </div>
     <PairTable/>
