@@ -1,0 +1,123 @@
+// All that's known of one survey. Its puzzle isn't kept, since its reach and number set it again.
+import json { Json }
+import ./journal { Progress }
+import ./notebook { Entries }
+import ./place { Number }
+
+// A survey that an older save had finished or written in `is_uncounted`, since those kept no hints.
+// A finished one needs no entries, since it opens on its answer.
+pub type Record {
+  pub readonly entries: Entries,
+  pub readonly hints: Size,
+  pub readonly is_uncounted: Bool,
+  pub readonly is_finished: Bool,
+}
+  // A finished survey's record never changes.
+  claim every method {
+    if old @is_finished { identical(self, old self) }
+  }
+  // No hint is forgotten, and neither is the chance that one wasn't counted.
+  claim every method {
+    @hints >= old @hints and (@is_uncounted or not old @is_uncounted)
+  }
+
+pub Record is Json { is_saved = true }
+
+// Puts a survey's record together from what an older save has for its reach, what its last move
+// saved, and its count of hints.
+pub fn Record.new(number: Number, older: Progress, saved: Record?, hints: Size) -> Record {
+  spec was_finished = number < older.number or (number == older.number and older.is_finished)
+  spec was_written_in = number == older.number and not older.entries.is_empty()
+  claim if saved is some(record) and record.is_finished {
+    identical(result, record)
+  } else if was_finished {
+    result.is_finished and result.is_uncounted
+  } else {
+    not result.is_finished
+      and result.hints == max(hints, saved?.hints else 0)
+      and result.is_uncounted == (was_written_in or saved?.is_uncounted == true)
+      and match saved {
+        some(record) => result.entries == record.entries
+        none if number == older.number => result.entries == older.entries
+        none => result.entries.is_empty()
+      }
+  }
+
+  if saved is some(record) and record.is_finished { return record }
+  if number <= older.finished_count() {
+    return Record { entries: Map(), hints: 0, is_uncounted: true, is_finished: true }
+  }
+
+  entries: Entries = if number == older.number { older.entries } else { Map() }
+  is_uncounted = not entries.is_empty()
+  latest = saved else return Record { entries, hints, is_uncounted, is_finished: false }
+  Record {
+    ..latest,
+    hints: max(hints, latest.hints),
+    is_uncounted: is_uncounted or latest.is_uncounted,
+  }
+}
+
+// Makes a move that began from `seen`, and returns whether it did. If another tab has got there
+// first, then its work stands.
+pub fn Record.write(edit self, seen: Entries, entries: Entries, finishes: Bool) -> Bool {
+  // Hints have no say in it.
+  claim result == (not old @is_finished and old @entries == seen)
+  claim if result {
+    @is_finished == finishes and (finishes or @entries == entries)
+  } else {
+    identical(self, old self)
+  }
+
+  claim @hints == old @hints and @is_uncounted == old @is_uncounted
+
+  if @is_finished or @entries != seen { return false }
+  @entries = if finishes { Map() } else { entries }
+  @is_finished = finishes
+  true
+}
+
+// Returns false if it's too late for a hint.
+pub fn Record.count_hint(edit self) -> Bool {
+  claim result == not old @is_finished
+  claim identical(self, Record { ..old self, hints: @hints })
+  claim if result { @hints == min(old @hints + 1, 1 << 56) }
+
+  if @is_finished { return false }
+
+  // Only a damaged count can be too large to add to.
+  if Size.of(@hints + 1) is some(more) { @hints = more }
+  true
+}
+
+// `finished` has no count if there may have been hints that weren't counted.
+pub type Standing = untouched | in_progress | finished(hints: Size?)
+
+pub fn Record.standing(self) -> Standing {
+  claim (result is :finished(_)) == @is_finished
+  claim (result == :untouched) == (not @is_finished and @entries.is_empty() and @hints == 0)
+  claim if result is :finished(hints) {
+    if @is_uncounted { hints is none } else { hints == @hints }
+  }
+
+  if @is_finished {
+    return :finished(if @is_uncounted { none } else { @hints })
+  }
+
+  if @entries.is_empty() and @hints == 0 { :untouched } else { :in_progress }
+}
+
+spec fn once_finished(record: Record) -> Standing {
+  var finished = copy record
+  _ = finished.write(record.entries, Map(), true)
+  finished.standing()
+}
+
+// A survey is never called unaided if a hint was counted, or if an older save had touched it.
+pub proof fn unaided_means_no_hint(number: Number, older: Progress, saved: Record?, hints: Size) {
+  require saved?.is_finished != true
+  require once_finished(Record(number, older, saved, hints)) == :finished(0)
+  claim hints == 0 and (saved is none or saved?.hints == 0)
+  claim number >= older.number
+  claim number > older.number or (older.entries.is_empty() and not older.is_finished)
+}

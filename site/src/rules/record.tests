@@ -1,0 +1,39 @@
+import ./grid { Spot }
+import ./river { Pair }
+
+fn inked(depth: Int) -> Entries {
+  Map.of([depth], it => (Spot { row: 0, column: 0 }, :ink(Pair { depth: it, speed: 4 })))
+}
+
+test "any record is read back as it was saved" (record: Record) {
+  expect json.try_decode<Record>(json.encode(record)) == record
+}
+
+test "hints outlast starting over, and stop counting at the finish" {
+  var record = Record(7, Progress {}, none, 0)
+  expect record.standing() == :untouched
+  expect record.count_hint() and record.standing() == :in_progress
+  expect record.write(Map(), inked(3), false) and record.count_hint()
+  expect record.write(inked(3), Map(), false) and record.standing() == :in_progress
+  expect record.write(Map(), inked(3), true) and record.standing() == :finished(2)
+  expect not record.count_hint() and not record.write(Map(), inked(2), false)
+  expect Record(7, Progress { number: 9 }, record, 5).standing() == :finished(2)
+}
+
+test "a move that began from other work is dropped" {
+  var record = Record(1, Progress { entries: inked(3) }, none, 0)
+  expect not record.write(Map(), inked(2), false) and record.entries == inked(3)
+}
+
+test "an older save's surveys have no count, unless they were left blank" {
+  older = Progress { number: 5, entries: inked(3) }
+  expect Record(4, older, none, 0).standing() == :finished(none)
+  expect Record(6, older, none, 0).standing() == :untouched
+
+  var begun = Record(5, older, none, 0)
+  expect begun.write(inked(3), Map(), false) and begun.standing() == :untouched
+  expect begun.write(Map(), inked(3), true) and begun.standing() == :finished(none)
+
+  var blank = Record(5, Progress { number: 5 }, none, 0)
+  expect blank.write(Map(), inked(3), true) and blank.standing() == :finished(0)
+}
