@@ -1,0 +1,55 @@
+// How the surveys of one reach stand.
+import ./place { Number, last_number }
+import ./record { Standing }
+
+pub type Count = Int where 0 <= it <= last_number
+
+// An older save had finished the first `older_count` surveys, which may be too many to list.
+// `standings` has those that have anything saved of their own.
+pub data Logbook { older_count: Count, standings: Map<Number, Standing> }
+
+pub fn Logbook.standing(self, number: Number) -> Standing {
+  own: Standing = @standings.get(number) else :untouched
+  if number <= @older_count and own is not :finished(_) { :finished(none) } else { own }
+}
+
+fn Logbook.is_finished(self, number: Number) -> Bool { @standing(number) is :finished(_) }
+
+pub fn Logbook.finished_count(self) -> Int {
+  @older_count + @standings.count((number, it) => number > @older_count and it is :finished(_))
+}
+
+// The survey to go on with, which is `start` itself unless that's finished.
+pub fn Logbook.unfinished_from(self, start: Number) -> Number {
+  // It passes over finished surveys and no others, going round to 1 after the last.
+  claim if @is_finished(result) {
+    result == 1 and every number: Number { @is_finished(number) }
+  } else {
+    every number: Number {
+      is_passed = if start <= result {
+        start <= number < result
+      } else {
+        number >= start or number < result
+      }
+
+      if is_passed { @is_finished(number) }
+    }
+  }
+
+  @first_unfinished(start) else @first_unfinished(1) else 1
+}
+
+fn Logbook.first_unfinished(self, start: Number) -> Number? {
+  claim if result is some(found) { found >= start and not @is_finished(found) }
+  claim every number: Number {
+    if start <= number and (result is none or (result is some(found) and number < found)) {
+      @is_finished(number)
+    }
+  }
+
+  for number in max(start, @older_count + 1)..=last_number {
+    if not @is_finished(number) { return number }
+  }
+
+  none
+}

@@ -1,0 +1,37 @@
+// Numbers from a short stretch, so that generated surveys are often next to each other.
+type Early = Int where 1 <= it <= 12
+
+fn logbook_of(older_count: Count, marks: [(Early, Standing)]) -> Logbook {
+  var logbook = Logbook { older_count, standings: Map() }
+  for (number, standing) in marks { logbook.standings[number] = standing }
+  logbook
+}
+
+// The first 14 surveys, each written out.
+fn written_out(older_count: Count, marks: [(Early, Standing)]) -> List<Standing> {
+  List.filled_by(14, index => {
+    own: Standing = marks.last_where(mark => mark.0 == index + 1)?.1 else :untouched
+    if own is :finished(_) or index >= older_count { own } else { :finished(none) }
+  })
+}
+
+test "counting and moving on match a plain list" (older: Early, marks: List<(Early, Standing)>) {
+  (logbook, plain) = (logbook_of(older - 1, marks), written_out(older - 1, marks))
+  expect logbook.finished_count() == plain.count(standing => standing is :finished(_))
+  for start in 1..=13 {
+    ahead = plain[start - 1..].find_where(standing => standing is not :finished(_))
+    expect ahead == logbook.unfinished_from(start) - start
+  }
+}
+
+test "moving on goes round after the last number, and to no. 1 if all are finished" {
+  var logbook = logbook_of(0, [(1, :finished(0)), (2, :in_progress)])
+  logbook.standings[1_000_000_000] = :finished(3)
+  expect logbook.unfinished_from(1_000_000_000) == 2 and logbook.finished_count() == 2
+
+  logbook.older_count = 999_999_998
+  expect logbook.unfinished_from(1_000_000_000) == 999_999_999
+
+  logbook.older_count = 999_999_999
+  expect logbook.unfinished_from(7) == 1 and logbook.finished_count() == 1_000_000_000
+}
