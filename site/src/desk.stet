@@ -15,7 +15,6 @@ live remark = match game.aside {
   some(:hint(hint)) => explain(hint, game.book)
   some(:move_dropped) =>
     "Another tab changed this survey, so that move wasn't made. Choose a cell to go on."
-  some(:reach_changed) => "Another tab has moved to this reach. Choose a cell to go on."
 }
 
 live hint_label = match game.aside {

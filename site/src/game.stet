@@ -1,79 +1,79 @@
 // The survey that's being played, and all that a player can do to it.
-import storage
 import extra/undo
+import ./rules/answer { answered }
 import ./rules/checking { is_finished }
 import ./rules/grid { Spot, is_inside }
 import ./rules/hint { Hint, find_hint }
-import ./rules/journal { Journal, Progress, read_journal }
 import ./rules/notebook { Entries, Entry, Notebook, accepts }
+import ./rules/place { Place }
 import ./rules/reach { Reach }
 import ./rules/river { Measure, Pair }
 import ./rules/setter { set_puzzle }
+import ./saves
 
-// The first edition saved in plain storage. A player who has no newer save carries on from that.
-live first_edition =
-  storage.slot("journal", Journal {}, from_text: read_journal, on.outside_change: catch_up())
+pub var place: Place = saves.last_opened()
 
-// This area outlasts a crash, which can take the last minute of plain storage.
-live journal = storage.slot(
-  "journal",
-  @first_edition.value,
-  from_text: read_journal,
-  area: :unsent,
-  on.outside_change: catch_up(),
-)
+// The survey's record, as this tab last saw it.
+pub var record = saves.read_record(@place)
 
-pub live reach = @journal.value.reach
-pub live number = progress_in(@reach).number
+pub live reach = @place.reach
+pub live number = @place.number
 live puzzle = set_puzzle(@reach, @number)
-pub live book = Notebook(@puzzle.survey, progress_in(@reach).entries)
+
+pub live book = if @record.is_finished {
+  answered(@puzzle)
+} else {
+  Notebook(@puzzle.survey, @record.entries)
+}
+
 pub live is_done = is_finished(@book)
 
 live easiest_start = find_hint(@puzzle, Notebook(@puzzle.survey))?.spot()
   else Spot { row: 0, column: 0 }
 
-// Another tab may move to a smaller reach, so the cell that was picked may not be there any more.
 var picked: Spot? = none
-
-pub live selected = match @picked {
-  some(spot) if is_inside(@puzzle.answer, spot) => spot
-  else => @easiest_start
-}
+pub live selected = @picked else @easiest_start
 
 pub var is_pencilling = false
 
 // What the notebook has to say in place of its usual advice. It lasts until the next thing is done.
-pub type Aside =
-  | half_pencilled(depth: Measure)
-  | refused(Entry)
-  | hint(Hint)
-  | move_dropped
-  | reach_changed
+pub type Aside = half_pencilled(depth: Measure) | refused(Entry) | hint(Hint) | move_dropped
 
 pub var aside: Aside? = none
 
 // A move has brought another tab's work to light, so the next digit wasn't meant for what's shown.
-pub live is_interrupted = @aside is some(:move_dropped | :reach_changed)
+pub live is_interrupted = @aside is some(:move_dropped)
 
 var history = undo.History<Entries>.new()
 pub live can_undo = @history.can_undo()
 pub live can_redo = @history.can_redo()
 
-pub fn progress_in(place: Reach) -> Progress { @journal.value.progress(place) }
-
-// The journal goes by a survey's mark, which a damaged save may lack.
+// A logbook goes by a survey's mark, which a damaged save may lack.
 task mark_finished {
-  run while @is_done and not progress_in(@reach).is_finished
-  restart on progress_in(@reach)
+  run while @is_done and not @record.is_finished
+  restart on @place, @record
 
-  place = @reach
-  seen = progress_in(place)
-  _ = @journal.change(it => it.record(place, seen, seen.entries, true))
+  _ = saves.write(@place, @record.entries, @record.entries, true)
+  catch_up()
 }
 
-pub fn travel(place: Reach) {
-  if place == @reach and not @is_done { return }
-  @journal.change(it => it.travel(place))
+task follow_other_tabs {
+  restart on saves.news
+
+  catch_up()
+}
+
+// Goes to the survey that was last opened in a reach, or on from there if that's finished.
+pub fn travel(to: Reach) {
+  start = if to == @reach { @number } else { saves.last_opened_in(to) }
+  open(Place { reach: to, number: saves.read_logbook(to).unfinished_from(start) })
+}
+
+fn open(to: Place) {
+  saves.bookmark(to)
+  if to == @place { return catch_up() }
+  @place = to
+  @record = saves.read_record(to)
   @picked = none
   @is_pencilling = false
   @history.clear()
@@ -81,8 +81,13 @@ pub fn travel(place: Reach) {
 }
 
 fn catch_up() {
-  @history.clear()
-  if not @is_interrupted { @aside = none }
+  latest = saves.read_record(@place)
+  if latest.entries != @record.entries or latest.is_finished != @record.is_finished {
+    @history.clear()
+    if not @is_interrupted { @aside = none }
+  }
+
+  @record = latest
 }
 
 pub fn select(spot: Spot) {
@@ -156,7 +161,7 @@ pub fn ask_dipper() {
   @aside = :hint(found)
 }
 
-// Another tab may have written more since the player was asked, or gone to another survey.
+// Another tab may have written more since the player was asked.
 pub fn start_over(asked_about: Notebook) {
   if @book == asked_about { take_step(Map()) } else { @aside = :move_dropped }
 }
@@ -179,10 +184,9 @@ fn take_step(changed: Entries) {
 }
 
 fn keep(changed: Entries) {
-  place = @reach
-  seen = progress_in(place)
   finishes = is_finished(Notebook(@puzzle.survey, changed))
-  is_kept = @journal.change(it => it.record(place, seen, changed, finishes))
+  is_kept = saves.write(@place, @record.entries, changed, finishes)
+  @record = saves.read_record(@place)
   if finishes or not is_kept { @history.clear() }
-  @aside = if not is_kept { :move_dropped } else if @reach != place { :reach_changed } else { none }
+  @aside = if is_kept { none } else { :move_dropped }
 }

@@ -40,9 +40,32 @@ pub fn go_to(tab: BrowserTab, reach: Str) {
   tab.click(css("#reach-{reach}"))
 }
 
+pub fn title(tab: BrowserTab) -> Text { tab.texts(css("#reach")).join("") }
+
+pub fn badges(tab: BrowserTab) -> List<Text> {
+  tab.click(css("#reach"))
+  expect tab.count(css("dialog li")) == 6
+  shown = tab.texts(css(".badge"))
+  tab.click("Close")
+  shown
+}
+
+// Opens the page with nothing saved but an older edition's journal.
 pub fn load_save(tab: BrowserTab, save: Str) {
+  for name in tab.stored_keys(:local) { tab.store(:local, name, none, is_heard: false) }
+  for name in tab.stored_keys(:unsent) { tab.store(:unsent, name, none, is_heard: false) }
   tab.store(:unsent, "journal", save, is_heard: false)
-  tab.reload()
+  tab.visit("/")
+}
+
+// Where the first survey's work is saved.
+pub const first_work = "survey/spring/1/work"
+
+// Two tabs may save at the same moment, and one that's frozen isn't told of the other's saves.
+pub fn miss_the_work_of(other: BrowserTab, tab: BrowserTab) {
+  for name in other.stored_keys(:unsent) {
+    tab.store(:unsent, name, other.stored(:unsent, name), is_heard: false)
+  }
 }
 
 // Fills in the first survey, all but C3.

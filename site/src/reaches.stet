@@ -1,7 +1,9 @@
 // The dialog for choosing a reach.
 import widgets/dialog
 import ./game
+import ./rules/logbook { Logbook }
 import ./rules/reach { Reach }
+import ./saves
 
 table blurb(reach: Reach) -> Str {
   :spring => "A trickle to learn in."
@@ -13,11 +15,19 @@ table blurb(reach: Reach) -> Str {
 }
 
 pub view ReachDialog(on.close) {
+  var logbooks = List<Logbook>()
+
+  task read_logbooks {
+    restart on saves.news, game.record
+
+    @logbooks = Reach.all.map(reach => saves.read_logbook(reach))
+  }
+
   <dialog.Dialog aria-label="Choose a reach" on.close={on.close()}>
     <h2>"Down the river"</h2>
     <ol>
       for reach in Reach.all {
-        finished = game.progress_in(reach).finished_count()
+        finished = @logbooks.get(Int(reach))?.finished_count() else 0
         <li class.surveyed={finished > 0} style.--width={reach.rows}>
           <button
             id="reach-{reach.name}"

@@ -1,5 +1,8 @@
 import test_tabs { BrowserTab, css, open_blank_tab, open_tab }
-import ./playing { cell, dropped, finish, gauges, go_to, pick, press_keys, said, select }
+import ./playing {
+  cell, dropped, finish, first_work, gauges, go_to, miss_the_work_of, pick, press_keys, said,
+  select, title,
+}
 import ./rules/grid { spots }
 import ./rules/notebook { Notebook }
 import ./rules/setter { set_puzzle }
@@ -51,6 +54,17 @@ test "starting over can be undone" {
   expect cell(tab, "A1") == "depth 3, speed 4, carries 12"
 }
 
+test "a yes to starting over doesn't wipe what another tab has written meanwhile" {
+  set_time_limit(120s)
+  (asking, other) = (open_tab("/"), open_tab("/"))
+  pick(asking, "A1", 3, 4)
+  asking.click("Start over")
+  pick(other, "A2", 2, 1)
+  asking.click("Rub it all out")
+  expect cell(asking, "A2") == "depth 2, speed 1, carries 2"
+  expect said(asking) == dropped
+}
+
 test "a yes to starting over doesn't wipe a survey that another tab has gone to meanwhile" {
   set_time_limit(120s)
   (asking, other) = (open_tab("/"), open_tab("/"))
@@ -59,8 +73,9 @@ test "a yes to starting over doesn't wipe a survey that another tab has gone to 
   go_to(other, "beck")
   pick(other, "A2", 3, 2)
   asking.click("Rub it all out")
-  expect cell(asking, "A2") == "depth 3, speed 2, carries 6"
-  expect said(asking) == dropped
+  expect cell(asking, "A1") == "carries 12" and said(asking) != dropped
+  other.reload()
+  expect cell(other, "A2") == "depth 3, speed 2, carries 6"
 }
 
 test "two tabs share one notebook, and neither can undo the other's work" {
@@ -75,13 +90,8 @@ test "two tabs share one notebook, and neither can undo the other's work" {
 
   go_to(first, "gorge")
   select(first, "G6")
-  go_to(second, "spring")
-  expect first.texts(css(".advice h2")) == ["B2"]
-}
-
-// Two tabs may save at the same moment, and one that's frozen isn't told of the other's saves.
-fn miss_the_work_of(other: BrowserTab, tab: BrowserTab) {
-  tab.store(:unsent, "journal", other.stored(:unsent, "journal"), is_heard: false)
+  go_to(second, "beck")
+  expect title(first) == "The Gorge, no. 1" and first.texts(css(".advice h2")) == ["G6"]
 }
 
 test "a tab that's behind doesn't wipe the cells that another has filled" {
@@ -109,7 +119,7 @@ test "the rest of a pair whose first digit was dropped doesn't spoil another tab
   miss_the_work_of(ahead, behind)
   press_keys(behind, "1 4")
   expect cell(behind, "C2") == "depth 2, speed 2, carries 4"
-  expect behind.stored(:unsent, "journal") == ahead.stored(:unsent, "journal")
+  expect behind.stored(:unsent, first_work) == ahead.stored(:unsent, first_work)
   expect said(behind) == dropped
   select(behind, "C2")
   press_keys(behind, "1 4")
@@ -124,8 +134,8 @@ test "a tab that's behind can't reopen a survey that another has finished" {
   if each(false, true) { ahead.click("Another survey here") }
   miss_the_work_of(ahead, behind)
   behind.press("2")
-  expect ahead.stored(:unsent, "journal") is not none
-  expect behind.stored(:unsent, "journal") == ahead.stored(:unsent, "journal")
+  expect ahead.stored(:unsent, first_work) is not none
+  expect behind.stored(:unsent, first_work) == ahead.stored(:unsent, first_work)
 }
 
 // A test can't kill the browser, so this takes away what that can: the last minute of plain saves.
@@ -142,7 +152,9 @@ test "a damaged save gives a fresh start" {
   set_time_limit(120s)
   tab = open_tab("/")
   pick(tab, "A1", 3, 4)
+  tab.store(:unsent, first_work, "soggy")
   tab.store(:unsent, "journal", "soggy")
+  tab.store(:local, "bookmarks", "soggy")
   tab.reload()
   expect cell(tab, "A1") == "carries 12"
 }
@@ -155,6 +167,15 @@ test "the game goes on when nothing can be saved" {
   pick(tab, "A2", 2, 1)
   expect cell(tab, "A1") == "depth 3, speed 4, carries 12"
   expect cell(tab, "A2") == "depth 2, speed 1, carries 2"
+  expect tab.is_visible("Your changes couldn't be saved on this device.")
+  go_to(tab, "beck")
+  go_to(tab, "spring")
+  expect cell(tab, "A1") == "depth 3, speed 4, carries 12"
+
+  tab.set_storage_full(false)
+  pick(tab, "B2", 3, 3)
+  tab.reload()
+  expect cell(tab, "A1") == "depth 3, speed 4, carries 12"
 }
 
 // The puzzles are pinned in setter.tests, which doesn't run the page's JavaScript.
@@ -208,8 +229,9 @@ test "a hint is dropped when a first-edition tab that's still open changes the s
   set_time_limit(120s)
   tab = open_tab("/")
   tab.click("Hint")
-  tab.store(:local, "journal", first_edition_save)
-  expect tab.is_visible("The Gorge, no. 1") and tab.is_visible("Hint")
+  written = `[{"row":0,"column":1},{"depth":2}]`
+  tab.store(:local, "journal", `{"reaches":[["spring",{"entries":[` + written + "]}]]}")
+  expect cell(tab, "A2") == "depth 2, carries 2" and tab.is_visible("Hint")
 }
 
 test "each reach says how large and how hard it is" {

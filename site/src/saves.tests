@@ -1,28 +1,30 @@
 // Saves that no play could have written.
-import test_tabs { BrowserTab, css, open_tab }
-import ./playing { cell, finish, go_to, load_save, pick }
+import test_tabs { css, open_tab }
+import ./playing { badges, cell, first_work, go_to, load_save, pick }
 
 with test_tabs
 
-fn badges(tab: BrowserTab) -> List<Text> {
-  tab.click(css("#reach"))
-  expect tab.count(css("dialog li")) == 6
-  shown = tab.texts(css(".badge"))
-  tab.click("Close")
-  shown
-}
+// The first survey's answer, saved as unfinished.
+const unmarked = `{"entries":[[{"row":0,"column":0},{"ink":{"depth":3,"speed":4}}],`
+  + `[{"row":0,"column":1},{"ink":{"depth":2,"speed":1}}],`
+  + `[{"row":1,"column":1},{"ink":{"depth":3,"speed":3}}],`
+  + `[{"row":1,"column":2},{"ink":{"depth":2,"speed":4}}],`
+  + `[{"row":2,"column":0},{"ink":{"depth":1,"speed":1}}],`
+  + `[{"row":2,"column":1},{"ink":{"depth":2,"speed":2}}],`
+  + `[{"row":2,"column":2},{"ink":{"depth":3,"speed":4}}]],"is_finished":false}`
 
-fn finish_unmarked(tab: BrowserTab) -> Text {
-  finish(tab)
-  save = tab.stored(:unsent, "journal") else panic("nothing was saved")
-  expect save.contains(`"is_finished":true`)
-  save.replace(`"is_finished":true`, `"is_finished":false`)
-}
+const unmarked_journal = `{"reach":"spring","reaches":[["spring",` + unmarked + "]]}"
 
 test "a finished survey that's saved as unfinished counts, and can be left for the next" {
   set_time_limit(120s)
   tab = open_tab("/")
-  load_save(tab, finish_unmarked(tab))
+  if each(false, true) {
+    load_save(tab, unmarked_journal)
+  } else {
+    record = unmarked.replace(`"is_finished"`, `"hints":0,"is_uncounted":false,"is_finished"`)
+    tab.store(:unsent, first_work, record)
+  }
+
   expect tab.is_visible("The Spring is surveyed")
   tab.click("Another survey here")
   expect tab.is_visible("The Spring, no. 2") and tab.is_disabled("Start over")
@@ -33,7 +35,7 @@ test "however an unmarked survey comes on show and is left, it counts once" {
   set_time_limit(120s)
   tab = open_tab("/")
   tab.set_frame_rate(1)
-  save = finish_unmarked(tab)
+  save = unmarked_journal
   arrival = each("reload", "other tab", "travel")
   for way_out in ["On to Alder Beck", "Another survey here", "spring", "ford"] {
     load_save(tab, match arrival {
@@ -79,7 +81,7 @@ test "a reach whose number is out of range was never played, and the others keep
   }
 }
 
-test "the last number can be played, and after it the reach begins again" {
+test "the last number can be played, and the count stays after it" {
   set_time_limit(120s)
   tab = open_tab("/")
   load_save(tab, save_with_spring("999999999", true))
@@ -89,5 +91,6 @@ test "the last number can be played, and after it the reach begins again" {
   while not tab.is_visible("The Spring is surveyed") { tab.press("h") }
   expect badges(tab) == ["1000000000 finished"]
   tab.click("Another survey here")
-  expect tab.is_visible("The Spring, no. 1") and badges(tab) == []
+  expect tab.is_visible("The Spring, no. 1") and badges(tab) == ["1000000000 finished"]
+  expect tab.is_visible("The Spring is surveyed")
 }

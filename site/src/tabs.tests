@@ -1,6 +1,9 @@
 // What happens after a tab finds that it has missed another's work.
 import test_tabs { BrowserTab, css, open_tab }
-import ./playing { cell, dropped, go_to, load_save, pair_button, press_keys, said, select }
+import ./playing {
+  cell, dropped, first_work, go_to, load_save, miss_the_work_of, pair_button, pick, press_keys,
+  said, select, title,
+}
 
 with test_tabs
 
@@ -17,8 +20,8 @@ fn perform(tab: BrowserTab, acts: [Act]) {
 }
 
 // The other tab has inked 2×2 in C2.
-const their_save = `{"reach":"spring","reaches":[["spring",{"number":1,"entries":[`
-  + `[{"row":2,"column":1},{"ink":{"depth":2,"speed":2}}]],"is_finished":false}]]}`
+const their_save = `{"entries":[[{"row":2,"column":1},{"ink":{"depth":2,"speed":2}}]],`
+  + `"hints":0,"is_uncounted":false,"is_finished":false}`
 
 // Leaves C2 selected, in a notebook where every kind of move can be made.
 fn prepare(tab: BrowserTab) {
@@ -28,7 +31,7 @@ fn prepare(tab: BrowserTab) {
 
 fn fall_behind(tab: BrowserTab) {
   prepare(tab)
-  tab.store(:unsent, "journal", their_save, is_heard: false)
+  tab.store(:unsent, first_work, their_save, is_heard: false)
 }
 
 test "whichever move is dropped, the notebook says so, and digits then write nothing" {
@@ -54,7 +57,7 @@ test "whichever move is dropped, the notebook says so, and digits then write not
   )
   expect said(tab) == dropped
   press_keys(tab, "4 1 9")
-  expect said(tab) == dropped and tab.stored(:unsent, "journal") == their_save
+  expect said(tab) == dropped and tab.stored(:unsent, first_work) == their_save
 }
 
 test "the second half of a double click doesn't make the move that the first half couldn't" {
@@ -65,12 +68,12 @@ test "the second half of a double click doesn't make the move that the first hal
   prepare(tab)
 
   // The other tab only changes C2's ink, so the same button is still there for the second half.
-  mine = tab.stored(:unsent, "journal") else panic("nothing was saved")
+  mine = tab.stored(:unsent, first_work) else panic("nothing was saved")
   theirs = mine.replace(`{"ink":{"depth":3,"speed":3}}`, `{"ink":{"depth":2,"speed":2}}`)
-  tab.store(:unsent, "journal", theirs, is_heard: false)
+  tab.store(:unsent, first_work, theirs, is_heard: false)
   tab.double_click(target)
   expect cell(tab, "C2") == "depth 2, speed 2, carries 4"
-  expect said(tab) == dropped and tab.stored(:unsent, "journal") == theirs
+  expect said(tab) == dropped and tab.stored(:unsent, first_work) == theirs
 }
 
 test "the message stays when news of the other tab arrives, however late" {
@@ -78,7 +81,7 @@ test "the message stays when news of the other tab arrives, however late" {
   tab = open_tab("/")
   fall_behind(tab)
   tab.press("1")
-  tab.store(:unsent, "journal", their_save.replace(`"speed":2`, `"speed":3`))
+  tab.store(:unsent, first_work, their_save.replace(`"speed":2`, `"speed":3`))
   tab.press("4")
   expect said(tab) == dropped and cell(tab, "C2") == "depth 2, speed 3, carries 6"
 }
@@ -103,26 +106,28 @@ test "choosing a cell, or using the table or a tool, ends the message and lets d
   ] {
     load_save(tab, "\{}")
     select(tab, "C2")
-    tab.store(:unsent, "journal", their_save, is_heard: false)
+    tab.store(:unsent, first_work, their_save, is_heard: false)
     tab.press("1")
     expect said(tab) == dropped
     perform(tab, [act])
     expect (index, said(tab) == dropped) == (index, false)
-    before = tab.stored(:unsent, "journal")
+    before = tab.stored(:unsent, first_work)
     press_keys(tab, "1 1 3 3")
-    expect (index, tab.stored(:unsent, "journal") == before) == (index, false)
+    expect (index, tab.stored(:unsent, first_work) == before) == (index, false)
   }
 }
 
-test "the rest of a pair isn't written in a reach that another tab had gone to" {
+test "a pair is written in this tab's survey, though another tab has gone to another reach" {
   set_time_limit(120s)
-  tab = open_tab("/")
-  in_beck = `["beck",{"entries":[[{"row":0,"column":1},{"ink":{"depth":3,"speed":2}}]]}]`
+  (tab, other) = (open_tab("/"), open_tab("/", browser: "other"))
   select(tab, "A2")
-  tab.store(:unsent, "journal", `{"reach":"beck","reaches":[` + in_beck + "]}", is_heard: false)
-  press_keys(tab, "2 2")
-  expect cell(tab, "A2") == "depth 3, speed 2, carries 6" and tab.is_disabled("Undo")
-  expect said(tab) == "Another tab has moved to this reach. Choose a cell to go on."
-  go_to(tab, "spring")
-  expect cell(tab, "A2") == "depth 2, carries 2" and said(tab).starts_with("This cell carries")
+  go_to(other, "beck")
+  pick(other, "A2", 3, 2)
+  miss_the_work_of(other, tab)
+  tab.store(:local, "bookmarks", other.stored(:local, "bookmarks"), is_heard: false)
+  press_keys(tab, "2 1")
+  expect title(tab) == "The Spring, no. 1" and cell(tab, "A2") == "depth 2, speed 1, carries 2"
+  expect tab.is_enabled("Undo") and said(tab).starts_with("Depth 2 × speed 1")
+  go_to(tab, "beck")
+  expect cell(tab, "A2") == "depth 3, speed 2, carries 6"
 }
