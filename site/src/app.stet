@@ -35,6 +35,13 @@ view Header() {
   var is_choosing = false
   var is_reading_rules = false
 
+  // Back and Forward still work while the question is open.
+  task withdraw_question {
+    restart on game.place
+
+    ask_to_start_over.stop()
+  }
+
   <header>
     <hgroup>
       <h1>"The Dipper’s River Survey"</h1>

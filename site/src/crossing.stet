@@ -15,6 +15,7 @@ pub live bird: Whereabouts? = match @seconds {
 pub action set_out() {
   restart if running
 
+  place = game.place
   var elapsed = 0.0
   @seconds = elapsed
   var last_frame = await Window.next_frame()
@@ -25,6 +26,10 @@ pub action set_out() {
     // A hidden tab gets no frames, and the bird waits for it to come back.
     elapsed += min(now - last_frame, 250.0) / 1000.0
     last_frame = now
+    if game.place != place {
+      @seconds = none
+      return
+    }
   }
 
   // The picture stays on the row where the bird has come ashore.
@@ -35,6 +40,7 @@ pub action set_out() {
 // Someone who has asked for less motion starts the crossing themselves.
 task celebrate {
   run while game.is_done
+  restart on game.place
 
   Window.scroll_into_view("section")
   if not prefers_stillness() { set_out() }

@@ -6,7 +6,7 @@ import ./explaining { explain }
 import ./game
 import ./keyboard { focus_selection }
 import ./pair_table { PairTable }
-import ./wording { cell_name }
+import ./wording { broken_link, cell_name }
 
 live remark = match game.aside {
   none => advice.about_cell(game.book, game.selected)
@@ -15,6 +15,7 @@ live remark = match game.aside {
   some(:hint(hint)) => explain(hint, game.book)
   some(:move_dropped) =>
     "Another tab changed this survey, so that move wasn't made. Choose a cell to go on."
+  some(:broken_link) => broken_link
 }
 
 live hint_label = match game.aside {

@@ -1,17 +1,21 @@
 // The survey that's being played, and all that a player can do to it.
+import router
 import extra/undo
 import ./rules/answer { answered }
 import ./rules/checking { is_finished }
 import ./rules/grid { Spot, is_inside }
 import ./rules/hint { Hint, find_hint }
 import ./rules/notebook { Entries, Entry, Notebook, accepts }
-import ./rules/place { Place }
+import ./rules/place { Link, Place, read_link }
 import ./rules/reach { Reach }
 import ./rules/river { Measure, Pair }
 import ./rules/setter { set_puzzle }
 import ./saves
 
-pub var place: Place = saves.last_opened()
+live link = read_link(router.query("reach"), router.query("survey"))
+
+pub var place = place_for(@link)
+pub live address: Href = "?reach={@reach.name}&survey={@number}"
 
 // The survey's record, as this tab last saw it.
 pub var record = saves.read_record(@place)
@@ -37,7 +41,7 @@ pub live selected = @picked else @easiest_start
 pub var is_pencilling = false
 
 // What the notebook has to say in place of its usual advice. It lasts until the next thing is done.
-pub type Aside = half_pencilled(depth: Measure) | refused(Entry) | hint(Hint) | move_dropped
+pub type Aside = half_pencilled(depth: Measure) | refused(Entry) | hint(Hint) | move_dropped | broken_link
 
 pub var aside: Aside? = none
 
@@ -57,6 +61,24 @@ task mark_finished {
   catch_up()
 }
 
+fn place_for(followed: Link) -> Place {
+  if followed is :survey(named) { named } else { saves.last_opened() }
+}
+
+task follow_address {
+  restart on router.url
+
+  loop {
+    followed = @link
+    show(place_for(followed))
+    if followed == :broken { @aside = :broken_link }
+    router.replace(@address)
+
+    // Back may bring the page out of the browser's cache, with the address that it had.
+    await Window.wait_for(["pageshow"])
+  }
+}
+
 task follow_other_tabs {
   restart on saves.news
 
@@ -69,7 +91,14 @@ pub fn travel(to: Reach) {
   open(Place { reach: to, number: saves.read_logbook(to).unfinished_from(start) })
 }
 
-fn open(to: Place) {
+// Opens a survey, as a step that Back undoes.
+pub fn open(to: Place) {
+  is_elsewhere = to != @place
+  show(to)
+  if is_elsewhere { router.step(@address, name: "{to.reach.name}/{to.number}") }
+}
+
+fn show(to: Place) {
   saves.bookmark(to)
   if to == @place { return catch_up() }
   @place = to

@@ -5,6 +5,8 @@ import ./rules/grid { Spot }
 import ./rules/notebook { Notebook, Reading }
 import ./rules/river { Pair }
 
+pub const broken_link = "That link names no survey."
+
 pub fn row_letter(row: Int) -> Text { "{Char(u8('A' + row))}" }
 
 pub fn cell_name(spot: Spot) -> Text { "{row_letter(spot.row)}{spot.column + 1}" }

@@ -1,0 +1,123 @@
+// The address, and the browser's Back and Forward.
+import test_tabs { css, open_blank_tab, open_tab, wait }
+import ./playing {
+  cell, finish, first_work, gauges, go_to, miss_the_work_of, pick, said, select, title,
+}
+
+with test_tabs
+
+const twelfth = "/?reach=gorge&survey=12"
+const no_survey = "That link names no survey."
+
+test "a link opens its survey, and Back and Forward go between those that were opened" {
+  set_time_limit(120s)
+  tab = open_tab(twelfth)
+  expect title(tab) == "The Gorge, no. 12" and tab.is_disabled("Start over")
+  expect gauges(tab)[0].ends_with("of 99")
+  pick(tab, "A1", 6, 3)
+  go_to(tab, "beck")
+  expect tab.address() == "/?reach=beck&survey=1"
+  go_to(tab, "beck")
+  go_to(tab, "spring")
+  tab.back()
+  expect title(tab) == "Alder Beck, no. 1"
+  tab.back()
+  expect tab.address() == twelfth and cell(tab, "A1") == "depth 6, speed 3, carries 18"
+  tab.forward()
+  expect title(tab) == "Alder Beck, no. 1"
+}
+
+test "an address that names no survey opens the last, and says so unless it's bare" {
+  set_time_limit(120s)
+  tab = open_tab(twelfth)
+  go_to(tab, "beck")
+  tab.back()
+  for query in ["?reach=gorge&survey=0", "?reach=sea&survey=1", "?reach=gorge", "?survey=3"] {
+    tab.visit("/{query}")
+    expect title(tab) == "The Gorge, no. 12" and tab.address() == twelfth
+    expect said(tab) == no_survey
+  }
+
+  select(tab, "A1")
+  expect said(tab) != no_survey
+  for bare in ["/", "/?from=friend"] {
+    other = open_tab(bare)
+    expect other.address() == twelfth and not other.is_visible(no_survey)
+  }
+}
+
+test "a broken link is reported over a finale too" {
+  set_time_limit(120s)
+  tab = open_tab("/")
+  finish(tab)
+  expect not tab.is_visible(no_survey)
+  tab.visit("/?reach=sea&survey=1")
+  expect tab.is_visible("The Spring is surveyed") and tab.is_visible(no_survey)
+}
+
+test "a reach is returned to at the survey that any tab last opened there" {
+  set_time_limit(120s)
+  (tab, other) = (open_tab("/"), open_tab(twelfth, browser: "other"))
+  tab.store(:local, "bookmarks", other.stored(:local, "bookmarks"), is_heard: false)
+  go_to(tab, "gorge")
+  expect tab.address() == twelfth
+}
+
+test "going Back withdraws the question about starting over" {
+  set_time_limit(120s)
+  tab = open_tab("/")
+  pick(tab, "A1", 3, 4)
+  go_to(tab, "beck")
+  pick(tab, "A2", 3, 2)
+  tab.click("Start over")
+  expect tab.is_visible("Rub it all out")
+  tab.back()
+  expect not tab.is_visible("Rub it all out")
+  expect cell(tab, "A1") == "depth 3, speed 4, carries 12"
+  tab.forward()
+  expect cell(tab, "A2") == "depth 3, speed 2, carries 6"
+}
+
+test "a crossing doesn't carry on from one finished survey into another" {
+  set_time_limit(120s)
+  tab = open_blank_tab()
+  is_still = each(false, true)
+  tab.set_reduced_motion(is_still)
+  tab.store(:local, "journal", `{"reaches":[["spring",{"number":5}]]}`)
+  tab.visit("/?reach=spring&survey=1")
+  tab.set_frame_rate(4)
+  tab.click("Another survey here")
+  while not tab.is_visible("The Spring is surveyed") { tab.press("h") }
+  tab.click("Watch the crossing")
+  wait(13s)
+  expect tab.has_text(css("figcaption"), "Row C")
+  tab.back()
+  wait(1s)
+  expect title(tab) == "The Spring, no. 1"
+  expect tab.has_text(css("figcaption"), if is_still { "Row B" } else { "Row A" })
+}
+
+test "each tab stays on its own survey, and neither's move disturbs the other" {
+  set_time_limit(120s)
+  first = open_tab("/")
+  is_told = each(false, true)
+  second = open_tab("/?reach=spring&survey=7", browser: if is_told { "tab" } else { "other" })
+  expect title(first) == "The Spring, no. 1"
+  first.reload()
+  expect title(first) == "The Spring, no. 1"
+
+  pick(first, "A1", 3, 4)
+  miss_the_work_of(first, second)
+  pick(second, "A2", 3, 4)
+  seventh = "survey/spring/7/work"
+  first.store(:unsent, seventh, second.stored(:unsent, seventh))
+  for tab in [first, second] {
+    expect said(tab).starts_with("Depth 3 × speed 4") and tab.is_enabled("Undo")
+    expect tab.stored(:unsent, first_work) is not none and tab.stored(:unsent, seventh) is not none
+  }
+
+  first.click("Undo")
+  expect cell(first, "A1") == "carries 12"
+  first.visit("/?reach=spring&survey=7")
+  expect cell(first, "A2") == "depth 3, speed 4, carries 12"
+}
