@@ -5,7 +5,7 @@ import ./crossing
 import ./game
 import ./keyboard { focus_selection }
 import ./rules/reach { Reach }
-import ./wording { broken_link }
+import ./wording { aid, broken_link }
 
 // These buttons appear where the table was, so a double click on the last pair can land on one.
 // Stet drops its second half for half a second, and `is_first_click` catches any that gets by.
@@ -15,6 +15,9 @@ pub view Finale() {
     <p>
       "All {game.reach.rows} cross sections carry exactly {game.book.survey.flow}, and the bed is gentle enough for a dipper to walk."
     </p>
+    if game.record.standing() is :finished(some(hints)) {
+      <p id="aid">"Finished {aid(hints)}."</p>
+    }
     if game.aside is some(:broken_link) { <p role="status">{broken_link}</p> }
     <div class="row">
       if Reach.all.get(Int(game.reach) + 1) is some(next) {

@@ -186,6 +186,7 @@ pub fn type_backspace() {
 pub fn ask_dipper() {
   if @aside is some(:hint(shown)) { return write(shown.entry()) }
   found = find_hint(@puzzle, @book) else return
+  if not saves.count_hint(@place) { return catch_up() }
   select(found.spot())
   @aside = :hint(found)
 }

@@ -85,3 +85,6 @@ pub fn finish(tab: BrowserTab) {
   nearly_finish(tab)
   pick(tab, "C3", 3, 4)
 }
+
+// What the finale says of hints, if anything.
+pub fn aid(tab: BrowserTab) -> Text { tab.texts(css("#aid")).join("") }

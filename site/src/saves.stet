@@ -7,7 +7,7 @@ import ./rules/logbook { Count, Logbook }
 import ./rules/notebook { Entries }
 import ./rules/place { Number, Place, read_number }
 import ./rules/reach { Reach }
-import ./rules/record { Record, Standing }
+import ./rules/record { Record, Standing, read_hints }
 
 // This goes up whenever a record may have been changed by someone else.
 pub var news = 0
@@ -57,10 +57,14 @@ fn reach_prefix(reach: Reach) -> Text { "survey/{reach.name}/" }
 
 fn work_key(place: Place) -> Text { "{reach_prefix(place.reach)}{place.number}/work" }
 
+// Hints are counted apart from the work. A browser has no lock on its storage, so under one key a
+// hint and another tab's move at the same moment could wipe each other out.
+fn hints_key(place: Place) -> Text { "{reach_prefix(place.reach)}{place.number}/hints" }
+
 // A survey's record as it's saved now, whatever this tab has been told.
 pub fn read_record(place: Place) -> Record {
   saved = json.try_decode<Record>(load(work_key(place)) else "")
-  Record(place.number, @journal.value.progress(place.reach), saved, 0)
+  Record(place.number, @journal.value.progress(place.reach), saved, read_hints(load(hints_key(place))))
 }
 
 pub fn read_logbook(reach: Reach) -> Logbook {
@@ -85,6 +89,14 @@ pub fn write(place: Place, seen: Entries, entries: Entries, finishes: Bool) -> B
   var record = read_record(place)
   if not record.write(seen, entries, finishes) { return false }
   save(work_key(place), json.encode(record))
+  true
+}
+
+// Returns false if the survey has been finished, so that it's too late for a hint.
+pub fn count_hint(place: Place) -> Bool {
+  var record = read_record(place)
+  if not record.count_hint() { return false }
+  save(hints_key(place), "{record.hints}")
   true
 }
 

@@ -7,6 +7,11 @@ import ./rules/river { Pair }
 
 pub const broken_link = "That link names no survey."
 
+// As in "unaided" or "with 2 hints".
+pub fn aid(hints: Int) -> Text {
+  if hints == 0 { "unaided" } else { "with {hints.with_noun("hint", "hints")}" }
+}
+
 pub fn row_letter(row: Int) -> Text { "{Char(u8('A' + row))}" }
 
 pub fn cell_name(spot: Spot) -> Text { "{row_letter(spot.row)}{spot.column + 1}" }

@@ -58,6 +58,14 @@ pub fn Record.new(number: Number, older: Progress, saved: Record?, hints: Size) 
   }
 }
 
+// A count is only saved once a hint has been shown, so even a damaged one stands for a hint.
+pub fn read_hints(saved: Str?) -> Size {
+  claim (result == 0) == (saved is none)
+
+  text = saved else return 0
+  if text.to_int() is some(count) and count > 0 { Size.of(count) else 1 } else { 1 }
+}
+
 // Makes a move that began from `seen`, and returns whether it did. If another tab has got there
 // first, then its work stands.
 pub fn Record.write(edit self, seen: Entries, entries: Entries, finishes: Bool) -> Bool {

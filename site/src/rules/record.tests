@@ -37,3 +37,9 @@ test "an older save's surveys have no count, unless they were left blank" {
   var blank = Record(5, Progress { number: 5 }, none, 0)
   expect blank.write(Map(), inked(3), true) and blank.standing() == :finished(0)
 }
+
+expect read_hints(none) == 0 and read_hints("12") == 12
+
+test "a damaged count of hints is taken as one hint" {
+  expect read_hints(each("", "soggy", "0", "-2", "9223372036854775807")) == 1
+}
