@@ -81,6 +81,7 @@ dialog h2 { font: italic 700 1.5rem var(--font-heading) }
   main > header { gap: 0 }
   main > header > button { padding-inline: 9px }
   #reach svg:first-child, hgroup p { display: none }
+  #reach.long { max-width: 9.5rem; font-size: 0.8rem; line-height: 1.1; white-space: normal }
   h1 { padding-inline: 4px; font-size: 1.05rem; line-height: 1 }
   .sheet { padding: 4px 8px 6px }
 }
@@ -111,6 +112,7 @@ dialog h2 { font: italic 700 1.5rem var(--font-heading) }
   main > header { gap: 0 }
   main > header > button { height: 34px; min-height: 0; padding-inline: 9px; font-size: 0.85rem }
   #reach svg:first-child, hgroup p, main > header .wide-only { display: none }
+  #reach.long { max-width: 9.5rem; font-size: 0.8rem; line-height: 1.1; white-space: normal }
   hgroup { max-height: 100%; overflow: hidden }
   h1 { padding-inline: 4px; font-size: 0.95rem; line-height: 1.1 }
   .sheet { padding: 2px 6px 6px }

@@ -41,7 +41,12 @@ pub live selected = @picked else @easiest_start
 pub var is_pencilling = false
 
 // What the notebook has to say in place of its usual advice. It lasts until the next thing is done.
-pub type Aside = half_pencilled(depth: Measure) | refused(Entry) | hint(Hint) | move_dropped | broken_link
+pub type Aside =
+  | half_pencilled(depth: Measure)
+  | refused(Entry)
+  | hint(Hint)
+  | move_dropped
+  | broken_link
 
 pub var aside: Aside? = none
 

@@ -88,3 +88,32 @@ pub fn finish(tab: BrowserTab) {
 
 // What the finale says of hints, if anything.
 pub fn aid(tab: BrowserTab) -> Text { tab.texts(css("#aid")).join("") }
+
+// Inks pairs that are written as in "A1 3×4, A2 2×1".
+pub fn ink(tab: BrowserTab, pairs: Str) {
+  for item in pairs.split_text(", ") { pick(tab, item[..2], item[3] - '0', item[item.size - 1] - '0') }
+}
+
+pub fn open_logbook(tab: BrowserTab, reach: Str = "spring") {
+  tab.click(css("#reach"))
+  tab.click(css("#logbook-{reach}"))
+}
+
+pub fn open_number(tab: BrowserTab, number: Int) {
+  open_logbook(tab)
+  tab.type("Survey number", "{number}")
+  tab.click("Open")
+}
+
+pub fn open_line(tab: BrowserTab, line: Str) {
+  open_logbook(tab)
+  tab.click(line)
+}
+
+pub fn logbook_lines(tab: BrowserTab, reach: Str = "spring") -> List<Text> {
+  open_logbook(tab, reach: reach)
+  lines = tab.texts(css("#lines li"))
+  tab.click("Back")
+  tab.click("Close")
+  lines
+}

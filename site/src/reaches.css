@@ -1,6 +1,8 @@
+.reaches { width: 34rem }
+
 ol { margin: 12px 0; padding: 0; list-style: none }
 
-li { position: relative; margin: 0; padding: 2px 0 2px 34px }
+li { position: relative; display: flex; gap: 6px; align-items: center; margin: 0; padding: 2px 0 2px 34px }
 
 /* The river runs down the side of the list, and widens as it goes. */
 li::before,
@@ -29,21 +31,28 @@ li::after {
 
 li.surveyed::after { background: #ffc933 }
 
-li button {
-  display: grid;
-  grid-template-columns: 1fr auto;
+li .plain {
+  flex: 1;
+  display: flex;
+  flex-wrap: wrap;
+  justify-content: space-between;
   gap: 0 10px;
+  min-width: 0;
   align-items: baseline;
-  width: 100%;
   padding: 8px 12px;
   border-radius: 10px;
   text-align: start;
 }
 
-li button:hover,
-li button[aria-current="true"] { background: #d9efea }
+li .plain:hover,
+li .plain[aria-current="true"] { background: #d9efea }
 
 strong { font: 700 1.15rem var(--font-heading) }
-small, .badge { justify-self: end }
-.blurb { font-size: 0.9rem }
-.blurb:last-child { grid-column: 1 / -1 }
+.blurb { min-width: 65%; font-size: 0.9rem }
+
+@media (max-width: 480px) {
+  .reaches { padding-inline: 12px }
+  li { padding-left: 28px }
+  li .plain { padding: 6px 8px }
+  .blurb { font-size: 0.8rem; line-height: 1.25 }
+}

@@ -1,7 +1,9 @@
 // The dialog for choosing a reach.
 import widgets/dialog
 import ./game
+import ./logbook_dialog { LogbookDialog }
 import ./rules/logbook { Logbook }
+import ./rules/place { Place }
 import ./rules/reach { Reach }
 import ./saves
 
@@ -16,6 +18,7 @@ table blurb(reach: Reach) -> Str {
 
 pub view ReachDialog(on.close) {
   var logbooks = List<Logbook>()
+  var reading: Reach? = none
 
   task read_logbooks {
     restart on saves.news, game.record
@@ -23,7 +26,7 @@ pub view ReachDialog(on.close) {
     @logbooks = Reach.all.map(reach => saves.read_logbook(reach))
   }
 
-  <dialog.Dialog aria-label="Choose a reach" on.close={on.close()}>
+  <dialog.Dialog class="reaches" aria-label="Choose a reach" on.close={on.close()}>
     <h2>"Down the river"</h2>
     <ol>
       for reach in Reach.all {
@@ -44,11 +47,32 @@ pub view ReachDialog(on.close) {
             <span class="blurb">{blurb(reach)}</span>
             if finished > 0 { <span class="badge success">"{finished} finished"</span> }
           </button>
+          <button
+            id="logbook-{reach.name}"
+            class="small"
+            aria-label="Logbook for {reach.title}"
+            aria-haspopup="dialog"
+            on.click={@reading = reach}
+          >
+            "Logbook"
+          </button>
         </li>
       }
     </ol>
     <footer><button on.click={on.close()}>"Close"</button></footer>
   </dialog.Dialog>
+  if @reading is some(reach) and @logbooks.get(Int(reach)) is some(logbook) {
+    <LogbookDialog
+      reach={reach}
+      logbook={logbook}
+      on.close={@reading = none}
+      on.open={
+        game.open(Place { reach, number: value })
+        on.close()
+        Window.focus("reach")  // The button that opened the logbook goes with it.
+      }
+    />
+  }
 }
 
 // This has a name so that app.stet can list it among the ways to travel.

@@ -238,11 +238,11 @@ test "each reach says how large and how hard it is" {
   tab = open_tab("/")
   tab.click(css("#reach"))
   expect tab.texts(css("dialog li")) == [
-    "The Spring 3 rows of 3, factors to 4 A trickle to learn in.",
-    "Alder Beck 4 rows of 4, factors to 5 Each row gives up one secret at a time.",
-    "Mossy Ford 5 rows of 4, factors to 6 Two cells may have to be worked out together.",
-    "Mill Race 5 rows of 5, factors to 6 Wider water, and more of it lost.",
-    "Otter Pool 6 rows of 5, factors to 8 Deep water, with more ways to factor.",
-    "The Gorge 7 rows of 6, factors to 8 Up to three unknowns in a row at once.",
+    "The Spring 3 rows of 3, factors to 4 A trickle to learn in. Logbook",
+    "Alder Beck 4 rows of 4, factors to 5 Each row gives up one secret at a time. Logbook",
+    "Mossy Ford 5 rows of 4, factors to 6 Two cells may have to be worked out together. Logbook",
+    "Mill Race 5 rows of 5, factors to 6 Wider water, and more of it lost. Logbook",
+    "Otter Pool 6 rows of 5, factors to 8 Deep water, with more ways to factor. Logbook",
+    "The Gorge 7 rows of 6, factors to 8 Up to three unknowns in a row at once. Logbook",
   ]
 }

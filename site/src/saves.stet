@@ -64,7 +64,12 @@ fn hints_key(place: Place) -> Text { "{reach_prefix(place.reach)}{place.number}/
 // A survey's record as it's saved now, whatever this tab has been told.
 pub fn read_record(place: Place) -> Record {
   saved = json.try_decode<Record>(load(work_key(place)) else "")
-  Record(place.number, @journal.value.progress(place.reach), saved, read_hints(load(hints_key(place))))
+  Record(
+    place.number,
+    @journal.value.progress(place.reach),
+    saved,
+    read_hints(load(hints_key(place))),
+  )
 }
 
 pub fn read_logbook(reach: Reach) -> Logbook {

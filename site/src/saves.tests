@@ -1,6 +1,6 @@
 // Saves that no play could have written.
 import test_tabs { css, open_tab }
-import ./playing { badges, cell, first_work, go_to, load_save, pick }
+import ./playing { badges, cell, first_work, go_to, load_save, logbook_lines, pick }
 
 with test_tabs
 
@@ -93,4 +93,19 @@ test "the last number can be played, and the count stays after it" {
   tab.click("Another survey here")
   expect tab.is_visible("The Spring, no. 1") and badges(tab) == ["1000000000 finished"]
   expect tab.is_visible("The Spring is surveyed")
+}
+
+test "a damaged record costs only its own survey" {
+  set_time_limit(120s)
+  tab = open_tab("/?reach=spring&survey=7")
+  pick(tab, "A2", 3, 4)
+  for damaged in ["", `{"entries":[[{"row":0,`, "null", `{"is_finished":true}`] {
+    tab.store(:unsent, first_work, damaged)
+    tab.store(:unsent, "survey/spring/0/work", damaged)
+    tab.visit("/?reach=spring&survey=1")
+    expect logbook_lines(tab) == ["No. 7: in progress"] and cell(tab, "A1") == "carries 12"
+  }
+
+  pick(tab, "A1", 3, 4)
+  expect logbook_lines(tab) == ["No. 1: in progress", "No. 7: in progress"]
 }

@@ -2,6 +2,7 @@
 // these.
 import ./rules/checking { Tally, tally, too_steep }
 import ./rules/grid { Spot }
+import ./rules/logbook { Line }
 import ./rules/notebook { Notebook, Reading }
 import ./rules/river { Pair }
 
@@ -10,6 +11,21 @@ pub const broken_link = "That link names no survey."
 // As in "unaided" or "with 2 hints".
 pub fn aid(hints: Int) -> Text {
   if hints == 0 { "unaided" } else { "with {hints.with_noun("hint", "hints")}" }
+}
+
+// As in "No. 7: in progress" or "Nos. 1 to 4: finished".
+pub fn describe_line(line: Line) -> Text {
+  numbers = if line.first == line.last {
+    "No. {line.first}"
+  } else {
+    "Nos. {line.first} to {line.last}"
+  }
+
+  match line.standing {
+    :untouched | :in_progress => "{numbers}: in progress"
+    :finished(some(hints)) => "{numbers}: finished {aid(hints)}"
+    :finished(none) => "{numbers}: finished"
+  }
 }
 
 pub fn row_letter(row: Int) -> Text { "{Char(u8('A' + row))}" }

@@ -53,3 +53,39 @@ fn Logbook.first_unfinished(self, start: Number) -> Number? {
 
   none
 }
+
+// The surveys from `first` to `last`, which all stand the same.
+pub data Line { first: Number, last: Number, standing: Standing }
+
+pub fn Logbook.lines(self) -> List<Line> {
+  var lines = List<Line>(), listed: Count = 0
+  for number in @standings.keys().sorted() {
+    @list_older(edit lines, listed, number - 1)
+    add_line(edit lines, Line { first: number, last: number, standing: @standing(number) })
+    listed = number
+  }
+
+  @list_older(edit lines, listed, last_number)
+  lines
+}
+
+// Lists what the older save had finished, in a stretch where no survey has anything of its own.
+fn Logbook.list_older(self, edit lines: List<Line>, listed: Count, end: Count) {
+  last = min(end, @older_count)
+  if listed < last {
+    add_line(edit lines, Line { first: listed + 1, last, standing: :finished(none) })
+  }
+}
+
+fn add_line(edit lines: List<Line>, line: Line) {
+  if line.standing == :untouched { return }
+  if lines.last() is some(previous) and can_share(previous, line) {
+    lines[lines.size - 1].last = line.last
+  } else {
+    lines.push(line)
+  }
+}
+
+fn can_share(a: Line, b: Line) -> Bool {
+  a.last + 1 == b.first and a.standing == :finished(none) and b.standing == :finished(none)
+}

@@ -35,3 +35,26 @@ test "moving on goes round after the last number, and to no. 1 if all are finish
   logbook.older_count = 999_999_999
   expect logbook.unfinished_from(7) == 1 and logbook.finished_count() == 1_000_000_000
 }
+
+test "the lines match a plain list" (older: Early, marks: List<(Early, Standing)>) {
+  plain = written_out(older - 1, marks)
+  var expected = List<Line>()
+  for index, standing in plain {
+    is_plain = standing == :finished(none)
+    if standing == :untouched or (is_plain and index > 0 and plain[index - 1] == standing) {
+      continue
+    }
+
+    run = if is_plain { plain[index..].find_where(other => other != standing) else 0 } else { 1 }
+    expected.push(Line { first: index + 1, last: index + run, standing })
+  }
+
+  expect logbook_of(older - 1, marks).lines() == expected
+}
+
+test "an older save's surveys share one line, however many there are" {
+  var logbook = logbook_of(999_999_999, [])
+  expect logbook.lines() == [Line { first: 1, last: 999_999_999, standing: :finished(none) }]
+  logbook.standings[1_000_000_000] = :finished(none)
+  expect logbook.lines() == [Line { first: 1, last: 1_000_000_000, standing: :finished(none) }]
+}

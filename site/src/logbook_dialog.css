@@ -1,0 +1,19 @@
+/* Only the lines scroll, so the box stays in view however many there are. */
+.logbook[open] { display: flex; flex-direction: column; gap: 10px }
+
+header, form { display: flex; flex-direction: row; gap: 8px; margin: 0 }
+header { align-items: center; justify-content: space-between }
+form > button { align-self: end }
+label { flex: 1; min-width: 0 }
+h2, p { margin: 0; outline: none }
+
+ul { min-height: 2.75rem; margin: 0 -3px; padding: 3px; overflow-y: auto; list-style: none }
+li { margin: 0 }
+li button { width: 100%; min-height: 2.5rem; padding: 6px 10px; border-radius: 8px; text-align: start }
+
+li button:hover,
+li button[aria-current="true"] { background: #d9efea }
+
+@media (max-height: 500px) {
+  .logbook[open] { gap: 6px; padding-block: 12px }
+}
