@@ -121,3 +121,16 @@ test "each tab stays on its own survey, and neither's move disturbs the other" {
   first.visit("/?reach=spring&survey=7")
   expect cell(first, "A2") == "depth 3, speed 4, carries 12"
 }
+
+test "Copy link gives the address, which carries no work, and says so" {
+  set_time_limit(120s)
+  tab = open_tab(twelfth)
+  pick(tab, "A1", 6, 3)
+  tab.click(css("#reach"))
+  tab.click("Copy link")
+  expect tab.texts(css("#copied")) == ["Link copied."]
+  link = tab.copied() else panic("nothing was copied")
+  expect link.starts_with("http") and link.ends_with(twelfth) and link.split('/').list().size == 4
+  friend = open_tab(twelfth, browser: "friend")
+  expect title(friend) == "The Gorge, no. 12" and friend.is_disabled("Start over")
+}

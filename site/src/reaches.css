@@ -1,6 +1,12 @@
 .reaches { width: 34rem }
 
-ol { margin: 12px 0; padding: 0; list-style: none }
+header { display: grid; grid-template-columns: 1fr auto; align-items: center; gap: 0 8px; margin: 0 }
+h2 { margin: 0 }
+
+/* It has its line before it has words, so that the reaches don't move under the pointer. */
+#copied { grid-column: 1 / -1; min-height: 1lh; margin: 0; font-size: 0.8rem; text-align: end }
+
+ol { margin: 0 0 12px; padding: 0; list-style: none }
 
 li { position: relative; display: flex; gap: 6px; align-items: center; margin: 0; padding: 2px 0 2px 34px }
 

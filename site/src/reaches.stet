@@ -1,4 +1,6 @@
 // The dialog for choosing a reach.
+import browser
+import icons { Icon }
 import widgets/dialog
 import ./game
 import ./logbook_dialog { LogbookDialog }
@@ -27,7 +29,10 @@ pub view ReachDialog(on.close) {
   }
 
   <dialog.Dialog class="reaches" aria-label="Choose a reach" on.close={on.close()}>
-    <h2>"Down the river"</h2>
+    <header>
+      <h2>"Down the river"</h2>
+      <CopyLink/>
+    </header>
     <ol>
       for reach in Reach.all {
         finished = @logbooks.get(Int(reach))?.finished_count() else 0
@@ -73,6 +78,21 @@ pub view ReachDialog(on.close) {
       }
     />
   }
+}
+
+view CopyLink() {
+  var outcome = ""
+
+  action copy_link() {
+    skip if running
+
+    @outcome = ""
+    is_copied = await Clipboard.write("{window.origin}{window.location.pathname}{game.address}")
+    @outcome = if is_copied { "Link copied." } else { "The link couldn't be copied. It's in the address bar." }
+  }
+
+  <button class="small" on.click={copy_link()}><Icon name={icons.link}/>"Copy link"</button>
+  <p id="copied" role="status">{@outcome}</p>
 }
 
 // This has a name so that app.stet can list it among the ways to travel.
