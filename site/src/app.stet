@@ -49,7 +49,12 @@ view Header() {
         "Depth × speed is what a cell carries. Every row carries the same. Neighboring depths differ by at most 1."
       </p>
     </hgroup>
-    <button id="reach" class.long={game.number > 999} aria-haspopup="dialog" on.click={@is_choosing = true}>
+    <button
+      id="reach"
+      class.long={game.number > 999}
+      aria-haspopup="dialog"
+      on.click={@is_choosing = true}
+    >
       <Icon name={icons.map}/>
       "{game.reach.title}, no. {game.number}"
       <Icon name={icons.chevron_down}/>

@@ -1,6 +1,6 @@
 import json
 import test_tabs { BoundingBox, BrowserTab, css, open_blank_tab, open_tab, wait }
-import ./playing { cell, go_to, load_save, nearly_pencil, pair_button, press_keys, said }
+import ./playing { cell, go_to, load_save, nearly_pencil, pair_button, press_keys, said, title }
 import ./rules/reach { Reach }
 
 with test_tabs
@@ -143,6 +143,37 @@ test "on a sideways phone, the offer of ink fits, and then the crossing is in vi
   tab.tap("Ink them in")
   wait(100ms)
   phone.expect_in_view([("#section", 150.0), ("#plan", 150.0), (".sheet button", 20.0)])
+}
+
+test "on a phone either way up, the logbook's box stays in view, and its last line can be reached" {
+  set_time_limit(120s)
+  (width, height) = each((390, 800), (667, 375))
+  tab = open_blank_tab()
+  tab.add_touch_screen()
+  tab.resize(width, height)
+  tab.visit("/?reach=gorge&survey=1000000000")
+  phone = Phone { tab, width, height }
+  phone.expect_in_view([("main > header > button", 20.0), (".pairs button", 20.0)])
+  for number in 1..=30 {
+    tab.store(:unsent, "survey/gorge/{number}/hints", "1", is_heard: false)
+  }
+
+  tab.tap(css("#reach"))
+  expect not tab.overflows_horizontally(css("dialog"))
+  tab.tap(css("#logbook-gorge"))
+  expect not tab.is_focused("Survey number")
+  tab.tap("Open")
+  tab.scroll_by(css("#lines"), 0.0, 5000.0)
+  wait(1s)
+  phone.expect_in_view([
+    (".logbook header button", 30.0),
+    (".logbook input", 30.0),
+    (".logbook form button", 30.0),
+    (".logbook [role=alert]", 10.0),
+    ("#lines li:last-child button", 40.0),
+  ])
+  tab.tap("No. 30: in progress")
+  expect title(tab) == "The Gorge, no. 30"
 }
 
 test "random clicks, keys and reloads break nothing" {

@@ -1,0 +1,78 @@
+// Saves from the editions before the logbook.
+import test_tabs { open_tab }
+import ./playing {
+  aid, badges, cell, finish, go_to, ink, load_save, logbook_lines, open_line, open_number, title,
+}
+
+with test_tabs
+
+fn spring_save(progress: Str) -> Text {
+  `{"reach":"spring","reaches":[["spring",` + progress + "]]}"
+}
+
+const fifth_begun = `{"number":5,"entries":[[{"row":0,"column":1},{"ink":{"depth":2,"speed":2}}]],"is_finished":false}`
+
+const rest_of_fifth = "A3 3×4, B1 1×1, B2 2×3, B3 3×3, C1 2×4, C3 2×1"
+
+test "an older save opens with its work and its count, and its surveys read just finished" {
+  set_time_limit(120s)
+  tab = open_tab("/")
+  tab.set_frame_rate(1)
+  load_save(tab, spring_save(fifth_begun))
+  expect title(tab) == "The Spring, no. 5" and cell(tab, "A2") == "depth 2, speed 2, carries 4"
+  expect badges(tab) == ["4 finished"]
+  expect logbook_lines(tab) == ["Nos. 1 to 4: finished", "No. 5: in progress"]
+
+  open_number(tab, 3)
+  expect tab.is_visible("The Spring is surveyed") and aid(tab) == ""
+  expect cell(tab, "A1") == "depth 3, speed 4, carries 12"
+  tab.click("Another survey here")
+  ink(tab, rest_of_fifth)
+  expect tab.is_visible("The Spring is surveyed") and aid(tab) == ""
+  expect logbook_lines(tab) == ["Nos. 1 to 5: finished"]
+  open_line(tab, "Nos. 1 to 5: finished")
+  expect title(tab) == "The Spring, no. 1"
+  expect tab.stored(:unsent, "journal") == spring_save(fifth_begun)
+}
+
+test "a survey that an older save had written in has no count, even after a hint or starting over" {
+  set_time_limit(120s)
+  tab = open_tab("/")
+  tab.set_frame_rate(1)
+  load_save(tab, spring_save(fifth_begun))
+  tab.click("Start over")
+  tab.click("Rub it all out")
+  tab.reload()
+  expect logbook_lines(tab) == ["Nos. 1 to 4: finished"]
+  if each(false, true) { tab.click("Hint") }
+  ink(tab, "A2 2×2, {rest_of_fifth}")
+  expect aid(tab) == "" and logbook_lines(tab) == ["Nos. 1 to 5: finished"]
+}
+
+test "a survey that an older save left blank starts with no hints" {
+  set_time_limit(120s)
+  tab = open_tab("/")
+  tab.set_frame_rate(1)
+  load_save(tab, spring_save(`{"number":1000000000,"entries":[],"is_finished":false}`))
+  expect logbook_lines(tab) == ["Nos. 1 to 999999999: finished"]
+  ink(tab, "A2 2×3, A3 1×2, B1 3×3, B2 3×1, B3 2×1, C3 3×2")
+  expect logbook_lines(tab) == ["Nos. 1 to 999999999: finished", "No. 1000000000: finished unaided"]
+}
+
+test "an older save that was left on its finale opens there, and moves on" {
+  set_time_limit(120s)
+  tab = open_tab("/")
+  load_save(tab, spring_save(`{"number":1,"entries":[],"is_finished":true}`))
+  expect tab.is_visible("The Spring is surveyed") and logbook_lines(tab) == ["No. 1: finished"]
+  go_to(tab, "spring")
+  expect title(tab) == "The Spring, no. 2"
+}
+
+test "an older edition's tab that's still open can't change a finished record" {
+  set_time_limit(120s)
+  tab = open_tab("/")
+  finish(tab)
+  tab.store(:unsent, "journal", spring_save(`{"number":3}`))
+  expect logbook_lines(tab) == ["No. 1: finished unaided", "No. 2: finished"]
+  expect badges(tab) == ["2 finished"]
+}
