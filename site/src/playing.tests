@@ -91,7 +91,9 @@ pub fn aid(tab: BrowserTab) -> Text { tab.texts(css("#aid")).join("") }
 
 // Inks pairs that are written as in "A1 3×4, A2 2×1".
 pub fn ink(tab: BrowserTab, pairs: Str) {
-  for item in pairs.split_text(", ") { pick(tab, item[..2], item[3] - '0', item[item.size - 1] - '0') }
+  for item in pairs.split_text(", ") {
+    pick(tab, item[..2], item[3] - '0', item[item.size - 1] - '0')
+  }
 }
 
 pub fn open_logbook(tab: BrowserTab, reach: Str = "spring") {

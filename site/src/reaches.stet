@@ -88,7 +88,11 @@ view CopyLink() {
 
     @outcome = ""
     is_copied = await Clipboard.write("{window.origin}{window.location.pathname}{game.address}")
-    @outcome = if is_copied { "Link copied." } else { "The link couldn't be copied. It's in the address bar." }
+    @outcome = if is_copied {
+      "Link copied."
+    } else {
+      "The link couldn't be copied. It's in the address bar."
+    }
   }
 
   <button class="small" on.click={copy_link()}><Icon name={icons.link}/>"Copy link"</button>

@@ -112,6 +112,13 @@ data Spilled is Json { text: Text, over: Text? }
 // and the player is told.
 live overflow = storage.records<Spilled>("overflow", on.outside_change: @news += 1)
 
+// They're read a moment after the page opens.
+task hear_overflow {
+  run while not @overflow.is_loading
+
+  @news += 1
+}
+
 fn load(key: Str) -> Text? {
   stored = Storage.get(:unsent, key)
   if @overflow.all.get(key) is some(spilled) and spilled.over == stored { return spilled.text }

@@ -1,0 +1,137 @@
+#!/usr/bin/env python3
+"""What only the built site shows: the logbook's speed, full storage, Back and the clipboard."""
+import json
+import time
+
+from chromium import element, open_tab
+
+FIRST_ANSWER = dict(A1=(3, 4), A2=(2, 1), B2=(3, 3), B3=(2, 4), C1=(1, 1), C2=(2, 2), C3=(3, 4))
+
+
+def visit(tab, query):
+    tab.evaluate("self.is_left = true")
+    tab.call("Page.navigate", url=f"{tab.address}/{query}")
+    tab.wait_for(f"!self.is_left && location.search && !!{element('#cells button')}")
+
+
+def begin(tab, query=""):
+    tab.call("Page.navigate", url="about:blank")
+    tab.call("Storage.clearDataForOrigin", origin=tab.address, storageTypes="all")
+    visit(tab, query)
+
+
+def wait_for_text(tab, text):
+    tab.wait_for(f"document.body.innerText.includes({json.dumps(text)})")
+
+
+def ink(tab, name, depth, speed):
+    tab.click(f"#cell-{name}")
+    tab.click(f"[aria-label^='Depth {depth} × speed {speed} ']:enabled")
+
+
+def stored_prefix(tab):
+    """What Stet puts before the keys of the area :unsent."""
+    tab.click("button.hint")
+    key = tab.wait_for("Object.keys(localStorage).find(key => key.endsWith('/hints'))")
+    tab.evaluate(f"localStorage.removeItem({json.dumps(key)})")
+    return key[: key.index("survey/")]
+
+
+def seconds_to_show(tab, button, count_of, count):
+    """The time from a press until what it opens has been painted."""
+    code = f"""(async () => {{
+        const start = performance.now()
+        {element(button)}.click()
+        do await new Promise(requestAnimationFrame)
+        while (document.querySelectorAll({json.dumps(count_of)}).length != {count})
+        await new Promise(requestAnimationFrame)
+        return (performance.now() - start) / 1000
+    }})()"""
+    return tab.call("Runtime.evaluate", expression=code, awaitPromise=True)["result"]["value"]
+
+
+def expect_quick_logbook(tab, reach, lines):
+    """The best of three tries counts, since other tests may have the machine for a moment."""
+    times = []
+    for _ in range(3):
+        visit(tab, "")
+        to_list = seconds_to_show(tab, "#reach", ".badge", 1)
+        times.append(to_list + seconds_to_show(tab, f"#logbook-{reach}", "#lines li", lines))
+    print(f"{lines} lines: {min(times):.2f} s, with the list of reaches")
+    assert min(times) < 1
+
+
+def a_thousand_lines_open_within_a_second(tab):
+    begin(tab)
+    prefix = stored_prefix(tab)
+    pair = {"ink": {"depth": 3, "speed": 4}}
+    entries = [[dict(row=row, column=column), pair] for row in range(7) for column in range(5)]
+    full = dict(entries=entries, hints=3, is_uncounted=False, is_finished=False)
+    finished = {**full, "entries": [], "is_finished": True}
+    tab.evaluate(f"""for (let line = 1; line <= 1000; line++) {{
+        const key = {json.dumps(prefix)} + `survey/gorge/${{line * 1e6}}/`
+        const record = line == 1 ? {json.dumps(finished)} : {json.dumps(full)}
+        localStorage[key + 'work'] = JSON.stringify(record)
+        localStorage[key + 'hints'] = '3'
+    }}""")
+    expect_quick_logbook(tab, "gorge", 1000)
+    wait_for_text(tab, "No. 1000000000: in progress")
+
+
+def the_largest_older_save_opens_within_a_second(tab):
+    begin(tab)
+    journal = json.dumps({"reaches": [["spring", {"number": 1_000_000_000}]]})
+    tab.evaluate(f"localStorage[{json.dumps(stored_prefix(tab) + 'journal')}] = '{journal}'")
+    expect_quick_logbook(tab, "spring", 1)
+    wait_for_text(tab, "Nos. 1 to 999999999: finished")
+
+
+def full_storage_loses_no_hint_and_no_work(tab):
+    begin(tab)
+    tab.evaluate("""for (let size = 1 << 22, key = 0; size >= 1; ) {
+        try { localStorage['ballast' + key++] = 'x'.repeat(size) } catch { size >>= 1 }
+    }""")
+    tab.click("button.hint")
+    ink(tab, "A1", 3, 4)
+    assert not tab.evaluate("Object.keys(localStorage).some(key => key.includes('survey/'))")
+    time.sleep(1)
+    visit(tab, "")
+    tab.wait_for(f"{element('#cell-A1')}.ariaLabel.includes('depth 3')")
+    for name, pair in FIRST_ANSWER.items():
+        ink(tab, name, *pair)
+    wait_for_text(tab, "Finished with 1 hint.")
+    time.sleep(1)
+    visit(tab, "")
+    wait_for_text(tab, "Finished with 1 hint.")
+
+
+def going_back_counts_as_opening(tab):
+    begin(tab, "?reach=gorge&survey=12")
+    visit(tab, "?reach=beck&survey=3")
+    tab.evaluate("history.back()")
+    wait_for_text(tab, "The Gorge, no. 12")
+    tab.wait_for("""Object.values(localStorage).some(text => text.includes('"reach":"gorge"'))""")
+    visit(tab, "")
+    assert tab.evaluate("location.search") == "?reach=gorge&survey=12"
+
+
+def a_refused_copy_is_reported(tab):
+    begin(tab)
+    tab.evaluate("navigator.clipboard.writeText = () => Promise.reject(new Error('refused'))")
+    tab.evaluate("document.execCommand = () => false")
+    tab.click("#reach")
+    tab.click(".reaches header button")
+    wait_for_text(tab, "The link couldn't be copied.")
+
+
+def main():
+    with open_tab() as tab:
+        a_thousand_lines_open_within_a_second(tab)
+        the_largest_older_save_opens_within_a_second(tab)
+        full_storage_loses_no_hint_and_no_work(tab)
+        going_back_counts_as_opening(tab)
+        a_refused_copy_is_reported(tab)
+
+
+if __name__ == "__main__":
+    main()
