@@ -43,7 +43,8 @@ def seconds_to_show(tab, button, count_of, count):
         const start = performance.now()
         {element(button)}.click()
         do await new Promise(requestAnimationFrame)
-        while (document.querySelectorAll({json.dumps(count_of)}).length != {count})
+        while (document.querySelectorAll({json.dumps(count_of)}).length != {count}
+            && performance.now() - start < 10000)
         await new Promise(requestAnimationFrame)
         return (performance.now() - start) / 1000
     }})()"""
@@ -76,6 +77,18 @@ def a_thousand_lines_open_within_a_second(tab):
     }}""")
     expect_quick_logbook(tab, "gorge", 1000)
     wait_for_text(tab, "No. 1000000000: in progress")
+
+
+def a_burst_of_news_doesnt_freeze_an_open_logbook(tab):
+    """This goes on from the thousand lines. A frame's writes are heard as another tab's are."""
+    started = time.monotonic()
+    tab.evaluate("""{
+        const other = document.body.appendChild(document.createElement('iframe')).contentWindow
+        for (const key of Object.keys(localStorage).filter(key => key.endsWith('/hints')))
+            other.localStorage[key.replace('/hints', '1/hints')] = '1'
+    }""")
+    wait_for_text(tab, "No. 990000001: in progress")
+    assert time.monotonic() - started < 20
 
 
 def the_largest_older_save_opens_within_a_second(tab):
@@ -127,6 +140,7 @@ def a_refused_copy_is_reported(tab):
 def main():
     with open_tab() as tab:
         a_thousand_lines_open_within_a_second(tab)
+        a_burst_of_news_doesnt_freeze_an_open_logbook(tab)
         the_largest_older_save_opens_within_a_second(tab)
         full_storage_loses_no_hint_and_no_work(tab)
         going_back_counts_as_opening(tab)

@@ -1,4 +1,4 @@
-import test_tabs { css, open_tab }
+import test_tabs { css, open_tab, wait }
 import ./playing {
   aid, badges, cell, finish, gauges, ink, logbook_lines, open_line, open_logbook, open_number, pick,
   press_keys, select, title,
@@ -111,5 +111,6 @@ test "an open logbook keeps up with another tab" {
   (reading, other) = (open_tab("/"), open_tab("/?reach=spring&survey=7"))
   open_logbook(reading)
   pick(other, "A2", 3, 4)
+  wait(100ms)
   expect reading.texts(css("#lines li")) == ["No. 7: in progress"]
 }

@@ -25,6 +25,8 @@ pub view ReachDialog(on.close) {
   task read_logbooks {
     restart on saves.news, game.record
 
+    // This reads every record, so a burst of news is let pass first.
+    if not @logbooks.is_empty() { await sleep(50ms) }
     @logbooks = Reach.all.map(reach => saves.read_logbook(reach))
   }
 
