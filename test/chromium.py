@@ -29,6 +29,9 @@ class Tab:
                 text += byte
             reply = json.loads(text)
             if reply.get("id") == self.sent:
+                # Code that was sent just as the page was being left has no answer.
+                if method == "Runtime.evaluate" and "navigated" in str(reply.get("error")):
+                    return {"result": {}}
                 assert "error" not in reply, reply
                 return reply["result"]
 

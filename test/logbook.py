@@ -1,23 +1,19 @@
 #!/usr/bin/env python3
-"""What only the built site shows: the logbook's speed, full storage, Back and the clipboard."""
+"""What only the built site shows: speed, full storage, tabs that race, Back and the clipboard."""
 import json
 import time
 
-from chromium import element, open_tab
+from chromium import Tab, element, open_tab
 
 FIRST_ANSWER = dict(A1=(3, 4), A2=(2, 1), B2=(3, 3), B3=(2, 4), C1=(1, 1), C2=(2, 2), C3=(3, 4))
 
 
 def visit(tab, query):
+    # While something is on its way to the disk, the page would ask before it's left.
+    tab.wait_for("dispatchEvent(new Event('beforeunload', { cancelable: true }))")
     tab.evaluate("self.is_left = true")
     tab.call("Page.navigate", url=f"{tab.address}/{query}")
     tab.wait_for(f"!self.is_left && location.search && !!{element('#cells button')}")
-
-
-def begin(tab, query=""):
-    tab.call("Page.navigate", url="about:blank")
-    tab.call("Storage.clearDataForOrigin", origin=tab.address, storageTypes="all")
-    visit(tab, query)
 
 
 def wait_for_text(tab, text):
@@ -63,7 +59,7 @@ def expect_quick_logbook(tab, reach, lines):
 
 
 def a_thousand_lines_open_within_a_second(tab):
-    begin(tab)
+    visit(tab, "")
     prefix = stored_prefix(tab)
     pair = {"ink": {"depth": 3, "speed": 4}}
     entries = [[dict(row=row, column=column), pair] for row in range(7) for column in range(5)]
@@ -77,10 +73,11 @@ def a_thousand_lines_open_within_a_second(tab):
     }}""")
     expect_quick_logbook(tab, "gorge", 1000)
     wait_for_text(tab, "No. 1000000000: in progress")
+    expect_no_freeze_at_a_burst_of_news(tab)
 
 
-def a_burst_of_news_doesnt_freeze_an_open_logbook(tab):
-    """This goes on from the thousand lines. A frame's writes are heard as another tab's are."""
+def expect_no_freeze_at_a_burst_of_news(tab):
+    """A frame's writes are heard as another tab's are."""
     started = time.monotonic()
     tab.evaluate("""{
         const other = document.body.appendChild(document.createElement('iframe')).contentWindow
@@ -92,7 +89,7 @@ def a_burst_of_news_doesnt_freeze_an_open_logbook(tab):
 
 
 def the_largest_older_save_opens_within_a_second(tab):
-    begin(tab)
+    visit(tab, "")
     journal = json.dumps({"reaches": [["spring", {"number": 1_000_000_000}]]})
     tab.evaluate(f"localStorage[{json.dumps(stored_prefix(tab) + 'journal')}] = '{journal}'")
     expect_quick_logbook(tab, "spring", 1)
@@ -100,26 +97,50 @@ def the_largest_older_save_opens_within_a_second(tab):
 
 
 def full_storage_loses_no_hint_and_no_work(tab):
-    begin(tab)
+    visit(tab, "")
     tab.evaluate("""for (let size = 1 << 22, key = 0; size >= 1; ) {
         try { localStorage['ballast' + key++] = 'x'.repeat(size) } catch { size >>= 1 }
     }""")
     tab.click("button.hint")
     ink(tab, "A1", 3, 4)
     assert not tab.evaluate("Object.keys(localStorage).some(key => key.includes('survey/'))")
-    time.sleep(1)
     visit(tab, "")
     tab.wait_for(f"{element('#cell-A1')}.ariaLabel.includes('depth 3')")
     for name, pair in FIRST_ANSWER.items():
         ink(tab, name, *pair)
     wait_for_text(tab, "Finished with 1 hint.")
-    time.sleep(1)
     visit(tab, "")
     wait_for_text(tab, "Finished with 1 hint.")
 
 
+def hints_and_moves_at_the_same_time_all_count(tab):
+    visit(tab, "")
+    other = Tab(tab.chromium, tab.address)
+    visit(other, "")
+    tab.call("Page.bringToFront")
+
+    # Messages keep coming in a tab that's in the background, where timers are slowed.
+    other.evaluate(f"""self.shown = 0
+        self.channel = new MessageChannel()
+        channel.port1.onmessage = ({{ data: is_hint }}) => {{
+            if (self.is_over) return
+            if (is_hint) {{ {element('button.hint')}.click(); shown++ }}
+            else {element('#cell-A3')}.click()
+            channel.port2.postMessage(!is_hint)
+        }}
+        channel.port2.postMessage(true)""")
+    *all_but_one, last = FIRST_ANSWER.items()
+    for name, pair in all_but_one:
+        ink(tab, name, *pair)
+    shown = other.evaluate("self.is_over = true; shown")
+    assert shown > 1
+    tab.wait_for(f"Object.values(localStorage).includes('{shown}')")
+    ink(tab, last[0], *last[1])
+    wait_for_text(tab, f"Finished with {shown:,} hints.")
+
+
 def going_back_counts_as_opening(tab):
-    begin(tab, "?reach=gorge&survey=12")
+    visit(tab, "?reach=gorge&survey=12")
     visit(tab, "?reach=beck&survey=3")
     tab.evaluate("history.back()")
     wait_for_text(tab, "The Gorge, no. 12")
@@ -129,7 +150,7 @@ def going_back_counts_as_opening(tab):
 
 
 def a_refused_copy_is_reported(tab):
-    begin(tab)
+    visit(tab, "")
     tab.evaluate("navigator.clipboard.writeText = () => Promise.reject(new Error('refused'))")
     tab.evaluate("document.execCommand = () => false")
     tab.click("#reach")
@@ -138,13 +159,17 @@ def a_refused_copy_is_reported(tab):
 
 
 def main():
-    with open_tab() as tab:
-        a_thousand_lines_open_within_a_second(tab)
-        a_burst_of_news_doesnt_freeze_an_open_logbook(tab)
-        the_largest_older_save_opens_within_a_second(tab)
-        full_storage_loses_no_hint_and_no_work(tab)
-        going_back_counts_as_opening(tab)
-        a_refused_copy_is_reported(tab)
+    for check in [
+        a_thousand_lines_open_within_a_second,
+        the_largest_older_save_opens_within_a_second,
+        full_storage_loses_no_hint_and_no_work,
+        hints_and_moves_at_the_same_time_all_count,
+        going_back_counts_as_opening,
+        a_refused_copy_is_reported,
+    ]:
+        # Each gets a new browser, since IndexedDB may hang after DevTools has wiped a site's data.
+        with open_tab() as tab:
+            check(tab)
 
 
 if __name__ == "__main__":
