@@ -104,6 +104,8 @@ pub fn open(to: Place) {
 }
 
 fn show(to: Place) {
+  claim never uses saves.save
+
   saves.bookmark(to)
   if to == @place { return catch_up() }
   @place = to

@@ -74,7 +74,7 @@ pub view ReachDialog(on.close) {
       logbook={logbook}
       on.close={@reading = none}
       on.open={
-        game.open(Place { reach, number: value })
+        open_from_logbook(Place { reach, number: value })
         on.close()
         Window.focus("reach")  // The button that opened the logbook goes with it.
       }
@@ -101,5 +101,7 @@ view CopyLink() {
   <p id="copied" role="status">{@outcome}</p>
 }
 
-// This has a name so that app.stet can list it among the ways to travel.
+// These have names so that app.stet can list them among the ways to travel.
 fn choose(reach: Reach) { game.travel(reach) }
+
+fn open_from_logbook(place: Place) { game.open(place) }

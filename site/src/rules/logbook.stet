@@ -9,6 +9,16 @@ pub type Count = Int where 0 <= it <= last_number
 pub data Logbook { older_count: Count, standings: Map<Number, Standing> }
 
 pub fn Logbook.standing(self, number: Number) -> Standing {
+  // The older save's surveys are all finished, and a survey's own finish comes first.
+  claim if number <= @older_count { result is :finished(_) }
+  claim if @standings.get(number) is some(own) and (own is :finished(_) or number > @older_count) {
+    result == own
+  }
+
+  claim if not @standings.has(number) {
+    result == if number <= @older_count { :finished(none) } else { :untouched }
+  }
+
   own: Standing = @standings.get(number) else :untouched
   if number <= @older_count and own is not :finished(_) { :finished(none) } else { own }
 }
@@ -57,11 +67,42 @@ fn Logbook.first_unfinished(self, start: Number) -> Number? {
 // The surveys from `first` to `last`, which all stand the same.
 pub data Line { first: Number, last: Number, standing: Standing }
 
+// Each line is true of all its surveys, and only those that read just "finished" share one.
+spec fn Logbook.bears_out(self, line: Line) -> Bool {
+  line.first <= line.last
+    and line.standing != :untouched
+    and (line.first == line.last or line.standing == :finished(none))
+    and every number: Number {
+      if line.first <= number <= line.last { @standing(number) == line.standing }
+    }
+}
+
+// The lines are true and in order, no two could be one, and none is missing up to `end`.
+spec fn Logbook.is_listed_by(self, lines: [Line], end: Int) -> Bool {
+  (every line in lines { @bears_out(line) and line.last <= end })
+    and (every at in 1..lines.size {
+      (above, below) = (lines[at - 1], lines[at])
+      are_alike = above.standing == :finished(none) and below.standing == :finished(none)
+      above.last < below.first and not (are_alike and above.last + 1 == below.first)
+    })
+    and every number: Number {
+      if number <= end and @standing(number) != :untouched {
+        any line in lines { line.first <= number <= line.last }
+      }
+    }
+}
+
 pub fn Logbook.lines(self) -> List<Line> {
+  claim @is_listed_by(result, 1_000_000_000)
+
   var lines = List<Line>(), listed: Count = 0
-  for number in @standings.keys().sorted() {
+  numbers = @standings.keys().sorted()
+  for at, number in numbers {
+    invariant @is_listed_by(lines, listed)
+    invariant listed == if at == 0 { 0 } else { numbers[at - 1] }
+
     @list_older(edit lines, listed, number - 1)
-    add_line(edit lines, Line { first: number, last: number, standing: @standing(number) })
+    @add_line(edit lines, Line { first: number, last: number, standing: @standing(number) })
     listed = number
   }
 
@@ -71,13 +112,25 @@ pub fn Logbook.lines(self) -> List<Line> {
 
 // Lists what the older save had finished, in a stretch where no survey has anything of its own.
 fn Logbook.list_older(self, edit lines: List<Line>, listed: Count, end: Count) {
+  proved require listed <= end and @is_listed_by(lines, listed)
+  proved require every number: Number {
+    if listed < number <= end { not @standings.has(number) }
+  }
+
+  claim @is_listed_by(lines, end)
+
   last = min(end, @older_count)
   if listed < last {
-    add_line(edit lines, Line { first: listed + 1, last, standing: :finished(none) })
+    @add_line(edit lines, Line { first: listed + 1, last, standing: :finished(none) })
   }
 }
 
-fn add_line(edit lines: List<Line>, line: Line) {
+fn Logbook.add_line(self, edit lines: List<Line>, line: Line) {
+  proved require @is_listed_by(lines, line.first - 1)
+  proved require @bears_out(line)
+    or (line.first == line.last and @standing(line.first) == line.standing)
+  claim @is_listed_by(lines, line.last)
+
   if line.standing == :untouched { return }
   if lines.last() is some(previous) and can_share(previous, line) {
     lines[lines.size - 1].last = line.last
