@@ -10,7 +10,6 @@ pub fn answered(puzzle: Puzzle) -> Notebook {
   var notebook = Notebook(puzzle.survey)
   places = spots(puzzle.answer)
   for at, spot in places {
-    invariant notebook.survey == puzzle.survey
     invariant every done in places[..at] {
       notebook.cell(done) == puzzle.answer[done.row][done.column]
     }

@@ -98,6 +98,7 @@ pub fn Logbook.lines(self) -> List<Line> {
   var lines = List<Line>(), listed: Count = 0
   numbers = @standings.keys().sorted()
   for at, number in numbers {
+    // The lines are right as far as the last number that was looked at.
     invariant @is_listed_by(lines, listed)
     invariant listed == if at == 0 { 0 } else { numbers[at - 1] }
 
