@@ -1,7 +1,8 @@
 // Saves from the editions before the logbook.
-import test_tabs { open_tab }
+import test_tabs { TabStorageArea, open_tab }
 import ./playing {
-  aid, badges, cell, finish, go_to, ink, load_save, logbook_lines, open_line, open_number, title,
+  aid, badges, cell, dropped, finish, go_to, ink, load_save, logbook_lines, open_line, open_number,
+  said, title,
 }
 
 with test_tabs
@@ -75,4 +76,17 @@ test "an older edition's tab that's still open can't change a finished record" {
   tab.store(:unsent, "journal", spring_save(`{"number":3}`))
   expect logbook_lines(tab) == ["No. 1: finished unaided", "No. 2: finished"]
   expect badges(tab) == ["2 finished"]
+}
+
+test "a tab that has missed an older edition's work drops its move, and hides none of it" {
+  set_time_limit(120s)
+  tab = open_tab("/?reach=spring&survey=5")
+  tab.store(
+    each(TabStorageArea.local, :unsent),
+    "journal",
+    spring_save(fifth_begun),
+    is_heard: false,
+  )
+  ink(tab, "A3 3×4")
+  expect said(tab) == dropped and cell(tab, "A2") == "depth 2, speed 2, carries 4"
 }

@@ -3,7 +3,7 @@
 import json { Json }
 import storage
 import ./rules/journal { Journal, read_journal }
-import ./rules/logbook { Count, Logbook }
+import ./rules/logbook { Logbook }
 import ./rules/notebook { Entries }
 import ./rules/place { Number, Place, read_number }
 import ./rules/reach { Reach }
@@ -91,6 +91,10 @@ pub fn read_logbook(reach: Reach) -> Logbook {
 
 // Saves a move that began from `seen`, unless another tab has got there first.
 pub fn write(place: Place, seen: Entries, entries: Entries, finishes: Bool) -> Bool {
+  // That tab may be an older edition's.
+  @first_edition.read_again()
+  @journal.read_again()
+
   var record = read_record(place)
   if not record.write(seen, entries, finishes) { return false }
   save(work_key(place), json.encode(record))
