@@ -62,7 +62,7 @@ task mark_finished {
   run while @is_done and not @record.is_finished
   restart on @place, @record
 
-  _ = saves.write(@place, @record.entries, @record.entries, true)
+  _ = saves.write(@place, @record, @record.entries, true)
   catch_up()
 }
 
@@ -222,7 +222,7 @@ fn take_step(changed: Entries) {
 
 fn keep(changed: Entries) {
   finishes = is_finished(Notebook(@puzzle.survey, changed))
-  is_kept = saves.write(@place, @record.entries, changed, finishes)
+  is_kept = saves.write(@place, @record, changed, finishes)
   @record = saves.read_record(@place)
   if finishes or not is_kept { @history.clear() }
   @aside = if is_kept { none } else { :move_dropped }

@@ -90,7 +90,7 @@ pub fn read_logbook(reach: Reach) -> Logbook {
 }
 
 // Saves a move that began from `seen`, unless another tab has got there first.
-pub fn write(place: Place, seen: Entries, entries: Entries, finishes: Bool) -> Bool {
+pub fn write(place: Place, seen: Record, entries: Entries, finishes: Bool) -> Bool {
   // That tab may be an older edition's.
   @first_edition.read_again()
   @journal.read_again()

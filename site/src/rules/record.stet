@@ -11,6 +11,11 @@ pub type Record {
   pub readonly hints: Size,
   pub readonly is_uncounted: Bool,
   pub readonly is_finished: Bool,
+  // It's been removed from the logbook, and has had no move or hint since.
+  pub readonly is_removed: Bool = false,
+  // This shows a tab that it has missed a removal, even if the entries are the same. It only has to
+  // differ, so it may wrap.
+  pub readonly removals: u32 = 0,
 }
   // A finished survey's record never changes.
   claim every method {
@@ -23,8 +28,8 @@ pub type Record {
 
 pub Record is Json { is_saved = true }
 
-// Puts a survey's record together from what an older save has for its reach, what its last move
-// saved, and its count of hints.
+// Puts a survey's record together from what an older save has for its reach, what its last move or
+// removal saved, and its count of hints.
 pub fn Record.new(number: Number, older: Progress, saved: Record?, hints: Size) -> Record {
   spec was_finished = number < older.number or (number == older.number and older.is_finished)
   spec was_written_in = number == older.number and not older.entries.is_empty()
@@ -36,6 +41,8 @@ pub fn Record.new(number: Number, older: Progress, saved: Record?, hints: Size) 
     not result.is_finished
       and result.hints == max(hints, saved?.hints else 0)
       and result.is_uncounted == (was_written_in or saved?.is_uncounted == true)
+      and result.is_removed == (saved is some(last) and last.is_removed and hints <= last.hints)
+      and result.removals == (saved?.removals else 0)
       and match saved {
         some(record) => result.entries == record.entries
         none if number == older.number => result.entries == older.entries
@@ -55,6 +62,7 @@ pub fn Record.new(number: Number, older: Progress, saved: Record?, hints: Size) 
     ..latest,
     hints: max(hints, latest.hints),
     is_uncounted: is_uncounted or latest.is_uncounted,
+    is_removed: latest.is_removed and hints <= latest.hints,
   }
 }
 
@@ -66,44 +74,74 @@ pub fn read_hints(saved: Str?) -> Size {
   if text.to_int() is some(count) and count > 0 { Size.of(count) else 1 } else { 1 }
 }
 
+// Whether there's been no move or removal since `seen`. Hints have no say in it.
+pub fn Record.has_work_of(self, seen: Record) -> Bool {
+  @entries == seen.entries and @removals == seen.removals
+}
+
 // Makes a move that began from `seen`, and returns whether it did. If another tab has got there
 // first, then its work stands.
-pub fn Record.write(edit self, seen: Entries, entries: Entries, finishes: Bool) -> Bool {
+pub fn Record.write(edit self, seen: Record, entries: Entries, finishes: Bool) -> Bool {
   // Hints have no say in it.
-  claim result == (not old @is_finished and old @entries == seen)
+  claim result
+    == (not old @is_finished and old @entries == seen.entries and old @removals == seen.removals)
   claim if result {
-    @is_finished == finishes and (finishes or @entries == entries)
+    @is_finished == finishes and (finishes or @entries == entries) and not @is_removed
+  } else {
+    identical(self, old self)
+  }
+
+  claim @hints == old @hints and @is_uncounted == old @is_uncounted and @removals == old @removals
+
+  if @is_finished or not @has_work_of(seen) { return false }
+  @entries = if finishes { Map() } else { entries }
+  @is_finished = finishes
+  @is_removed = false
+  true
+}
+
+// Rubs out the work and takes the survey off the logbook, unless it has changed since `seen`.
+// Returns whether it did. The hints stay, since the player has still been shown them.
+pub fn Record.remove(edit self, seen: Record) -> Bool {
+  claim result
+    == (not old @is_finished and old @entries == seen.entries and old @removals == seen.removals)
+  claim if result {
+    @entries.is_empty() and @standing() == :untouched and @removals != old @removals
   } else {
     identical(self, old self)
   }
 
   claim @hints == old @hints and @is_uncounted == old @is_uncounted
 
-  if @is_finished or @entries != seen { return false }
-  @entries = if finishes { Map() } else { entries }
-  @is_finished = finishes
+  if @is_finished or not @has_work_of(seen) { return false }
+  @entries = Map()
+  @is_removed = true
+  @removals = @removals +% 1
   true
 }
 
 // Returns false if it's too late for a hint.
 pub fn Record.count_hint(edit self) -> Bool {
   claim result == not old @is_finished
-  claim identical(self, Record { ..old self, hints: @hints })
-  claim if result { @hints == min(old @hints + 1, 1 << 56) }
+  claim identical(self, Record { ..old self, hints: @hints, is_removed: @is_removed })
+  claim if result { @hints == min(old @hints + 1, 1 << 56) and not @is_removed }
 
   if @is_finished { return false }
 
   // Only a damaged count can be too large to add to.
   if Size.of(@hints + 1) is some(more) { @hints = more }
+  @is_removed = false
   true
 }
 
+// A removed survey stands as `untouched`.
 // `finished` has no count if there may have been hints that weren't counted.
 pub type Standing = untouched | in_progress | finished(hints: Size?)
 
 pub fn Record.standing(self) -> Standing {
   claim (result is :finished(_)) == @is_finished
-  claim (result == :untouched) == (not @is_finished and @entries.is_empty() and @hints == 0)
+  claim (result == :untouched)
+    == (not @is_finished and @entries.is_empty() and (@hints == 0 or @is_removed))
   claim if result is :finished(hints) {
     if @is_uncounted { hints is none } else { hints == @hints }
   }
@@ -112,12 +150,12 @@ pub fn Record.standing(self) -> Standing {
     return :finished(if @is_uncounted { none } else { @hints })
   }
 
-  if @entries.is_empty() and @hints == 0 { :untouched } else { :in_progress }
+  if @entries.is_empty() and (@hints == 0 or @is_removed) { :untouched } else { :in_progress }
 }
 
 spec fn once_finished(record: Record) -> Standing {
   var finished = copy record
-  _ = finished.write(record.entries, Map(), true)
+  _ = finished.write(record, Map(), true)
   finished.standing()
 }
 
