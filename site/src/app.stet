@@ -17,15 +17,16 @@ with Lettering = Unheeded {}
 
 // Undo's history isn't saved, so a notebook is only wiped once the player has said yes.
 claim before game.start_over(_) { dialog.confirm returned true }
+claim before saves.remove(_, _) { dialog.confirm returned true }
 
 // The finale's buttons can only act through the two functions that refuse a second click.
 claim never uses game.travel except [finale.move_on, reaches.choose]
 claim never uses game.open except [game.travel, reaches.open_from_logbook]
 claim never uses crossing.set_out except [finale.watch, crossing.celebrate]
 
-// Only a move or a hint saves a record, or else the mending of a finished survey's mark. So opening
-// a survey can't disturb another.
-claim never uses saves.save except [saves.write, saves.count_hint]
+// Only a move, a hint or a removal saves a record, or else the mending of a finished survey's mark.
+// So opening a survey can't disturb another.
+claim never uses saves.save except [saves.write, saves.count_hint, saves.remove]
 claim never uses saves.write except [game.keep, game.mark_finished]
 claim never uses saves.count_hint except [game.ask_dipper]
 

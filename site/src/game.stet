@@ -118,7 +118,7 @@ fn show(to: Place) {
 
 fn catch_up() {
   latest = saves.read_record(@place)
-  if latest.entries != @record.entries or latest.is_finished != @record.is_finished {
+  if not latest.has_work_of(@record) or latest.is_finished != @record.is_finished {
     @history.clear()
     if not @is_interrupted { @aside = none }
   }

@@ -8,11 +8,12 @@ label { flex: 1; min-width: 0 }
 h2, p { margin: 0; outline: none }
 
 ul { min-height: 2.75rem; margin: 0 -3px; padding: 3px; overflow-y: auto; list-style: none }
-li { margin: 0 }
-li button { width: 100%; min-height: 2.5rem; padding: 6px 10px; border-radius: 8px; text-align: start }
+li { display: flex; gap: 6px; align-items: center; margin: 0; padding-block: 1px }
+li button { flex: none; min-height: 2.5rem }
+li .plain { flex: 1; min-width: 0; padding: 6px 10px; border-radius: 8px; text-align: start }
 
-li button:hover,
-li button[aria-current="true"] { background: #d9efea }
+li .plain:hover,
+li .plain[aria-current="true"] { background: #d9efea }
 
 @media (max-height: 500px) {
   .logbook[open] { gap: 6px; padding-block: 12px }

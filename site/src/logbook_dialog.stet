@@ -1,15 +1,17 @@
-// The dialog that lists a reach's surveys, and opens any of them.
+// The dialog that lists a reach's surveys, opens any of them, and removes those in progress.
 import widgets/dialog
 import ./game
 import ./rules/logbook { Logbook }
-import ./rules/place { Number, read_number }
+import ./rules/place { Number, Place, read_number }
 import ./rules/reach { Reach }
+import ./saves
 import ./wording { describe_line }
 
-pub view LogbookDialog(reach: Reach, logbook: Logbook, on.open: Number, on.close) {
+pub view LogbookDialog(reach: Reach, edit logbook: Logbook, on.open: Number, on.close) {
   var typed = ""
   var is_refused = false
-  live lines = logbook.lines()
+  var not_removed: Number? = none
+  live lines = @logbook.lines()
 
   // On a phone, the focus in the box would bring the keyboard up over the lines.
   var is_touched = Window.matches_media("(pointer: coarse)")
@@ -18,15 +20,45 @@ pub view LogbookDialog(reach: Reach, logbook: Logbook, on.open: Number, on.close
     if read_number(@typed) is some(number) { on.open(number) } else { @is_refused = true }
   }
 
+  action ask_to_remove(number: Number) {
+    skip if running
+
+    @not_removed = none
+    place = Place { reach, number }
+    asked_about = saves.read_record(place)
+    is_sure = await dialog.confirm(
+      "Remove no. {number} from the logbook?",
+      detail: "All that you’ve written in it will be rubbed out for good.",
+      accept: "Remove it",
+      is_destructive: true,
+    )
+
+    if not is_sure { return }
+    saves.remove(place, asked_about)
+    @logbook = saves.read_logbook(reach)
+    if @logbook.standing(number) != :untouched { @not_removed = number }
+    focus_near(number)
+  }
+
+  // Goes to this survey's line or the next, or else the one before, or else where it began.
+  fn focus_near(number: Number) {
+    Window.focus(match @lines.first_where(line => line.last >= number) else @lines.last() {
+      some(line) => "line-{line.first}"
+      none if @is_touched => "logbook-title"
+      none => "survey-number"
+    })
+  }
+
   <dialog.Dialog class="logbook" aria-label="Logbook for {reach.title}" on.close={on.close()}>
     <header>
-      <h2 tabindex="-1" autofocus={@is_touched}>"{reach.title}’s logbook"</h2>
+      <h2 id="logbook-title" tabindex="-1" autofocus={@is_touched}>"{reach.title}’s logbook"</h2>
       <button on.click={on.close()}>"Back"</button>
     </header>
     <form on.submit={open_typed()}>
       <label>
         "Survey number"
         <input
+          id="survey-number"
           inputmode="numeric"
           autocomplete="off"
           autofocus={not @is_touched}
@@ -40,6 +72,9 @@ pub view LogbookDialog(reach: Reach, logbook: Logbook, on.open: Number, on.close
     if @is_refused {
       <p class="danger" role="alert">"Surveys are numbered from 1 to 1,000,000,000."</p>
     }
+    if @not_removed is some(number) {
+      <p class="danger" role="alert">"Another tab changed no. {number}, so it wasn't removed."</p>
+    }
     if @lines.is_empty() {
       <p class="muted">
         "Nothing yet. A survey is listed once it has an entry, a hint or a finish."
@@ -49,12 +84,23 @@ pub view LogbookDialog(reach: Reach, logbook: Logbook, on.open: Number, on.close
         for line in @lines key line.first {
           <li>
             <button
+              id="line-{line.first}"
               class="plain"
               aria-current={reach == game.reach and line.first <= game.number <= line.last}
               on.click={on.open(line.first)}
             >
               {describe_line(line)}
             </button>
+            if line.standing == :in_progress {
+              <button
+                class="small"
+                aria-label="Remove no. {line.first}"
+                aria-haspopup="dialog"
+                on.click={ask_to_remove(line.first)}
+              >
+                "Remove"
+              </button>
+            }
           </li>
         }
       </ul>

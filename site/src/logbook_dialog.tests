@@ -1,7 +1,7 @@
 import test_tabs { css, open_tab, wait }
 import ./playing {
   aid, badges, cell, finish, gauges, ink, logbook_lines, open_line, open_logbook, open_number, pick,
-  press_keys, select, title,
+  press_keys, select, shown_lines, title,
 }
 
 with test_tabs
@@ -112,5 +112,5 @@ test "an open logbook keeps up with another tab" {
   open_logbook(reading)
   pick(other, "A2", 3, 4)
   wait(100ms)
-  expect reading.texts(css("#lines li")) == ["No. 7: in progress"]
+  expect shown_lines(reading) == ["No. 7: in progress"]
 }

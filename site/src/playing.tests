@@ -112,10 +112,17 @@ pub fn open_line(tab: BrowserTab, line: Str) {
   tab.click(line)
 }
 
-pub fn logbook_lines(tab: BrowserTab, reach: Str = "spring") -> List<Text> {
-  open_logbook(tab, reach: reach)
-  lines = tab.texts(css("#lines li"))
+// The lines of the logbook that's open.
+pub fn shown_lines(tab: BrowserTab) -> List<Text> { tab.texts(css("#lines .plain")) }
+
+pub fn close_logbook(tab: BrowserTab) {
   tab.click("Back")
   tab.click("Close")
+}
+
+pub fn logbook_lines(tab: BrowserTab, reach: Str = "spring") -> List<Text> {
+  open_logbook(tab, reach: reach)
+  lines = shown_lines(tab)
+  close_logbook(tab)
   lines
 }

@@ -68,10 +68,10 @@ pub view ReachDialog(on.close) {
     </ol>
     <footer><button on.click={on.close()}>"Close"</button></footer>
   </dialog.Dialog>
-  if @reading is some(reach) and @logbooks.get(Int(reach)) is some(logbook) {
+  if @reading is some(reach) and Int(reach) < @logbooks.size {
     <LogbookDialog
       reach={reach}
-      logbook={logbook}
+      logbook={edit @logbooks[Int(reach)]}
       on.close={@reading = none}
       on.open={
         open_from_logbook(Place { reach, number: value })

@@ -9,7 +9,7 @@ import ./rules/place { Number, Place, read_number }
 import ./rules/reach { Reach }
 import ./rules/record { Record, Standing, read_hints }
 
-// This goes up whenever a record may have been changed by someone else.
+// This goes up whenever a record may have been changed, other than by this tab's move or hint.
 pub var news = 0
 
 live other_tabs = storage.watch("survey/", on.outside_change: @news += 1)
@@ -91,14 +91,25 @@ pub fn read_logbook(reach: Reach) -> Logbook {
 
 // Saves a move that began from `seen`, unless another tab has got there first.
 pub fn write(place: Place, seen: Record, entries: Entries, finishes: Bool) -> Bool {
-  // That tab may be an older edition's.
-  @first_edition.read_again()
-  @journal.read_again()
-
-  var record = read_record(place)
+  var record = read_to_change(place)
   if not record.write(seen, entries, finishes) { return false }
   save(work_key(place), json.encode(record))
   true
+}
+
+// Removes a survey, unless another tab has changed it since `seen`. Its record is saved and not
+// deleted, or an older save's entries would show through.
+pub fn remove(place: Place, seen: Record) {
+  var record = read_to_change(place)
+  if record.remove(seen) { save(work_key(place), json.encode(record)) }
+  @news += 1
+}
+
+// The tab that got there first may be an older edition's.
+fn read_to_change(place: Place) -> Record {
+  @first_edition.read_again()
+  @journal.read_again()
+  read_record(place)
 }
 
 // Returns false if the survey has been finished, so that it's too late for a hint.

@@ -1,0 +1,150 @@
+// Removing a survey from the logbook.
+import test_tabs { BrowserTab, css, open_tab }
+import ./playing {
+  aid, badges, cell, close_logbook, go_to, ink, logbook_lines, open_logbook, open_number,
+  press_keys, said, select, shown_lines, title,
+}
+
+with test_tabs
+
+const seventh = "/?reach=spring&survey=7"
+const seventh_answer = "A2 3×4, A3 2×1, B1 4×1, B2 3×2, B3 2×2, C1 4×1, C2 3×2, C3 2×2"
+
+fn remove_line(tab: BrowserTab, number: Int) {
+  tab.click("Remove no. {number}")
+  tab.click("Remove it")
+}
+
+fn remove_survey(tab: BrowserTab, number: Int) {
+  open_logbook(tab)
+  remove_line(tab, number)
+  close_logbook(tab)
+}
+
+test "removed surveys open blank and stay unlisted, and no other is changed" {
+  set_time_limit(120s)
+  tab = open_tab("/")
+  ink(tab, "A1 3×4")
+  open_number(tab, 3)
+  blank_third = [cell(tab, "B2"), cell(tab, "C1")]
+  tab.click("Pencil")
+  ink(tab, "B2 2×2")
+  tab.click("Ink")
+  select(tab, "C1")
+  tab.click("Only the depth, 3")
+  expect cell(tab, "B2").ends_with("maybe 2×2") and cell(tab, "C1").starts_with("depth 3")
+  open_number(tab, 7)
+  ink(tab, "A2 3×4")
+  tab.visit("/?reach=beck&survey=7")
+  ink(tab, "A3 2×2")
+
+  open_logbook(tab)
+  remove_line(tab, 3)
+  remove_line(tab, 7)
+  expect shown_lines(tab) == ["No. 1: in progress"]
+  tab.reload()
+  expect title(tab) == "Alder Beck, no. 7" and cell(tab, "A3") == "depth 2, speed 2, carries 4"
+  expect logbook_lines(tab) == ["No. 1: in progress"]
+
+  go_to(tab, "spring")
+  expect title(tab) == "The Spring, no. 7" and tab.is_disabled("Start over")
+  expect tab.has_text(css("figcaption"), "= 14")
+  open_number(tab, 3)
+  expect [cell(tab, "B2"), cell(tab, "C1")] == blank_third and tab.is_disabled("Start over")
+  expect tab.has_text(css("figcaption"), "= 14") and logbook_lines(tab) == ["No. 1: in progress"]
+  open_number(tab, 1)
+  expect cell(tab, "A1") == "depth 3, speed 4, carries 12"
+}
+
+test "Cancel and Escape change nothing" {
+  set_time_limit(120s)
+  tab = open_tab("/")
+  ink(tab, "A1 3×4")
+  open_logbook(tab)
+  for is_by_key in [false, true] {
+    tab.click("Remove no. 1")
+    expect tab.is_visible("Remove no. 1 from the logbook?")
+    if is_by_key { tab.press("escape") } else { tab.click("Cancel") }
+    expect shown_lines(tab) == ["No. 1: in progress"] and tab.is_focused("Remove no. 1")
+  }
+
+  close_logbook(tab)
+  expect cell(tab, "A1") == "depth 3, speed 4, carries 12"
+  tab.click("Undo")
+  expect cell(tab, "A1") == "carries 12"
+}
+
+test "the survey on show stays on show, blank and past undoing, until its next entry" {
+  set_time_limit(120s)
+  tab = open_tab("/")
+  ink(tab, "A1 3×4")
+  open_logbook(tab)
+  remove_line(tab, 1)
+  expect tab.has_text(css(".logbook"), "Nothing yet.") and tab.is_focused("Survey number")
+  close_logbook(tab)
+  expect tab.address() == "/?reach=spring&survey=1" and cell(tab, "A1") == "carries 12"
+  expect tab.is_disabled("Undo") and tab.is_disabled("Redo")
+  ink(tab, "A2 2×1")
+  expect logbook_lines(tab) == ["No. 1: in progress"]
+  tab.reload()
+  expect cell(tab, "A1") == "carries 12" and cell(tab, "A2") == "depth 2, speed 1, carries 2"
+}
+
+test "by keyboard, the focus goes to the next line, or else the one before" {
+  set_time_limit(120s)
+  tab = open_tab("/?reach=spring&survey=2")
+  tab.set_frame_rate(1)
+  ink(tab, "A1 2×3, A2 1×1, A3 2×4, B2 2×3, B3 3×3, C2 2×3")
+  for (number, pair) in [(1, "A1 3×4"), (3, "A1 3×4"), (7, "A2 3×4")] {
+    open_number(tab, number)
+    ink(tab, pair)
+  }
+
+  tab.press_in(css("#reach"), "enter")
+  press_keys(tab, "tab enter tab tab tab tab tab tab")
+  expect tab.texts(css("#lines li")) == [
+    "No. 1: in progress Remove",
+    "No. 2: finished unaided",
+    "No. 3: in progress Remove",
+    "No. 7: in progress Remove",
+  ]
+  expect tab.is_focused("Remove no. 3")
+  press_keys(tab, "enter tab enter")
+  expect tab.is_focused("No. 7: in progress")
+  press_keys(tab, "tab enter tab enter")
+  expect tab.is_focused("No. 2: finished unaided")
+  expect shown_lines(tab) == ["No. 1: in progress", "No. 2: finished unaided"]
+  close_logbook(tab)
+  expect badges(tab) == ["1 finished"]
+}
+
+test "a removed survey can be begun again, and finished with a hint" {
+  set_time_limit(120s)
+  tab = open_tab(seventh)
+  tab.set_frame_rate(1)
+  ink(tab, "A2 3×4")
+  remove_survey(tab, 7)
+  ink(tab, "A2 4×3")
+  tab.click("Hint")
+  expect said(tab).contains("isn’t right")
+  tab.click("Rub it out")
+  expect logbook_lines(tab) == ["No. 7: in progress"]
+  ink(tab, seventh_answer)
+  expect aid(tab) == "Finished with 1 hint."
+}
+
+test "hints outlast a removal, and only a new one brings the line back" {
+  set_time_limit(120s)
+  tab = open_tab(seventh)
+  tab.set_frame_rate(1)
+  tab.click("Hint")
+  remove_survey(tab, 7)
+  expect tab.is_visible("Hint")  // It's no longer on offer to be written in.
+  tab.reload()
+  expect logbook_lines(tab) == []
+  tab.click("Hint")
+  expect logbook_lines(tab) == ["No. 7: in progress"]
+  remove_survey(tab, 7)
+  ink(tab, seventh_answer)
+  expect aid(tab) == "Finished with 2 hints."
+}
