@@ -33,11 +33,14 @@ pub view LogbookDialog(reach: Reach, edit logbook: Logbook, on.open: Number, on.
       is_destructive: true,
     )
 
-    if not is_sure { return }
-    saves.remove(place, asked_about)
-    @logbook = saves.read_logbook(reach)
-    if @logbook.standing(number) != :untouched { @not_removed = number }
-    focus_near(number)
+    if is_sure {
+      saves.remove(place, asked_about)
+      @logbook = saves.read_logbook(reach)
+      if @logbook.standing(number) != :untouched { @not_removed = number }
+    }
+
+    // After a no, the focus goes back to Remove, unless another tab has taken that away.
+    if is_sure or @logbook.standing(number) != :in_progress { focus_near(number) }
   }
 
   // Goes to this survey's line or the next, or else the one before, or else where it began.

@@ -1,8 +1,9 @@
 // Removing a survey from the logbook.
-import test_tabs { BrowserTab, css, open_tab }
+import test_tabs { BrowserTab, css, open_tab, role, wait }
 import ./playing {
-  aid, badges, cell, close_logbook, go_to, ink, logbook_lines, open_logbook, open_number,
-  press_keys, said, select, shown_lines, title,
+  aid, badges, cell, close_logbook, dropped, finish, first_work, go_to, ink, load_save,
+  logbook_lines, miss_the_work_of, open_logbook, open_number, press_keys, said, select, shown_lines,
+  title,
 }
 
 with test_tabs
@@ -147,4 +148,135 @@ test "hints outlast a removal, and only a new one brings the line back" {
   remove_survey(tab, 7)
   ink(tab, seventh_answer)
   expect aid(tab) == "Finished with 2 hints."
+}
+
+test "another tab on the removed survey stays there, and Undo goes on in a different one" {
+  set_time_limit(120s)
+  (first, second) = (open_tab(seventh), open_tab(seventh))
+  ink(second, "A2 3×4")
+  open_number(first, 1)
+  ink(first, "A1 3×4")
+  open_logbook(second)
+  remove_survey(first, 7)
+  wait(100ms)
+  expect shown_lines(second) == ["No. 1: in progress"]
+  close_logbook(second)
+  expect second.address() == seventh and cell(second, "A2") == "carries 12"
+  expect second.is_disabled("Undo") and title(first) == "The Spring, no. 1"
+  first.click("Undo")
+  expect cell(first, "A1") == "carries 12"
+}
+
+test "work that was already rubbed out can't be brought back, in any tab" {
+  set_time_limit(120s)
+  tab = open_tab("/")
+  remover = each("same", "told", "untold")
+  tab.click("Hint")
+  ink(tab, "A1 3×4")
+  tab.click("Erase")
+  ink(tab, "A2 2×1")
+  tab.click("Undo")
+  expect tab.is_enabled("Undo") and tab.is_enabled("Redo") and tab.is_disabled("Start over")
+  match remover {
+    "same" => remove_survey(tab, 1)
+    "told" => remove_survey(open_tab("/"), 1)
+    else => {
+      other = open_tab("/", browser: "other")
+      miss_the_work_of(tab, other)
+      remove_survey(other, 1)
+      miss_the_work_of(other, tab)
+      tab.click("Undo")
+      expect said(tab) == dropped
+    }
+  }
+
+  expect tab.is_disabled("Undo") and tab.is_disabled("Redo") and tab.is_disabled("Start over")
+  expect logbook_lines(tab) == []
+}
+
+test "a yes is dropped if another tab has written in the survey or finished it meanwhile" {
+  set_time_limit(120s)
+  (is_told, finishes) = (each(false, true), each(false, true))
+  tab = open_tab("/")
+  other = open_tab("/", browser: if is_told { "tab" } else { "other" })
+  other.set_frame_rate(1)
+  ink(tab, "A1 3×4")
+  open_logbook(tab)
+  tab.click("Remove no. 1")
+  if finishes { finish(other) } else { ink(other, "A2 2×1") }
+  miss_the_work_of(other, tab)
+  theirs = other.stored(:unsent, first_work)
+  wait(100ms)
+  tab.click("Remove it")
+  line = if finishes { "No. 1: finished unaided" } else { "No. 1: in progress" }
+  expect tab.stored(:unsent, first_work) == theirs and shown_lines(tab) == [line]
+  expect tab.texts(role(:alert)) == ["Another tab changed no. 1, so it wasn't removed."]
+  expect tab.is_focused(line)
+  if not finishes {
+    remove_line(tab, 1)
+    expect shown_lines(tab) == [] and tab.count(role(:alert)) == 0
+  }
+}
+
+test "another tab's hint doesn't drop a yes, and still counts" {
+  set_time_limit(120s)
+  (tab, other) = (open_tab("/"), open_tab("/"))
+  ink(tab, "A1 3×4")
+  open_logbook(tab)
+  tab.click("Remove no. 1")
+  other.click("Hint")
+  tab.click("Remove it")
+  expect shown_lines(tab) == []
+  finish(other)
+  expect aid(other) == "Finished with 1 hint."
+}
+
+test "if two tabs ask about one survey, the second answer finds it gone, and the focus moves on" {
+  set_time_limit(120s)
+  (tab, other) = (open_tab("/"), open_tab(seventh))
+  ink(tab, "A1 3×4")
+  ink(other, "A2 3×4")
+  open_logbook(tab)
+  tab.click("Remove no. 1")
+  remove_survey(other, 1)
+  wait(100ms)
+  tab.click(each("Remove it", "Cancel"))
+  expect shown_lines(tab) == ["No. 7: in progress"] and tab.count(role(:alert)) == 0
+  expect tab.is_focused("No. 7: in progress")
+}
+
+test "going Back withdraws the question about removing" {
+  set_time_limit(120s)
+  tab = open_tab("/")
+  open_number(tab, 7)
+  ink(tab, "A2 3×4")
+  open_logbook(tab)
+  tab.click("Remove no. 7")
+  expect tab.is_visible("Remove it")
+  tab.back()
+  expect not tab.is_visible("Remove it") and shown_lines(tab) == ["No. 7: in progress"]
+}
+
+test "an older save's survey stays removed, is never called unaided, and costs no finish" {
+  set_time_limit(120s)
+  tab = open_tab("/")
+  tab.set_frame_rate(1)
+  save = `{"reaches":[["spring",{"number":7,"entries":[[{"row":0,"column":1},{"depth":3}]]}]]}`
+  load_save(tab, save)
+  remove_survey(tab, 7)
+  tab.visit("/")
+  expect tab.address() == seventh and tab.is_disabled("Start over")
+  expect logbook_lines(tab) == ["Nos. 1 to 6: finished"]
+  ink(tab, seventh_answer)
+  expect logbook_lines(tab) == ["Nos. 1 to 7: finished"] and tab.stored(:unsent, "journal") == save
+}
+
+test "a survey can be removed when nothing can be saved" {
+  set_time_limit(120s)
+  tab = open_tab("/")
+  ink(tab, "A1 3×4")
+  tab.set_storage_full(true)
+  remove_survey(tab, 1)
+  expect cell(tab, "A1") == "carries 12" and logbook_lines(tab) == []
+  expect tab.is_visible("Your changes couldn't be saved on this device.")
 }
