@@ -69,6 +69,7 @@ pub view ReachDialog(on.close) {
     <footer><button on.click={on.close()}>"Close"</button></footer>
   </dialog.Dialog>
   if @reading is some(reach) and Int(reach) < @logbooks.size {
+    // allow(old-index): the logbooks are always in the order of the reaches.
     <LogbookDialog
       reach={reach}
       logbook={edit @logbooks[Int(reach)]}

@@ -280,3 +280,19 @@ test "a survey can be removed when nothing can be saved" {
   expect cell(tab, "A1") == "carries 12" and logbook_lines(tab) == []
   expect tab.is_visible("Your changes couldn't be saved on this device.")
 }
+
+// With one line, Remove it comes up where Remove was. With more, a line lies under Remove it.
+test "a double click on Remove only asks, and one on Remove it removes one line and keeps the focus" {
+  set_time_limit(120s)
+  tab = open_tab(seventh)
+  count = each(1, 4)
+  for number in 1..=count { tab.store(:unsent, "survey/spring/{number}/hints", "1") }
+  open_logbook(tab)
+  tab.double_click("Remove no. 1")
+  expect tab.is_visible("Remove no. 1 from the logbook?") and tab.count(css("#lines li")) == count
+  wait(1s)
+  tab.double_click("Remove it")
+  expect not tab.is_visible("Remove it") and shown_lines(tab).size == count - 1
+  expect tab.is_focused(if count == 1 { "Survey number" } else { "No. 2: in progress" })
+  expect tab.address() == seventh
+}
