@@ -73,7 +73,20 @@ def a_thousand_lines_open_within_a_second(tab):
     }}""")
     expect_quick_logbook(tab, "gorge", 1000)
     wait_for_text(tab, "No. 1000000000: in progress")
+    expect_quick_removal(tab)
     expect_no_freeze_at_a_burst_of_news(tab)
+
+
+def expect_quick_removal(tab):
+    times = []
+    for line in [500, 501, 502]:
+        tab.evaluate(element(f"[aria-label='Remove no. {line}000000']") + ".click()")
+        wait_for_text(tab, f"Remove no. {line}000000 from the logbook?")
+        left = 999 - len(times)
+        times.append(seconds_to_show(tab, "[role=alertdialog] .danger", "#lines li", left))
+        assert tab.evaluate("document.activeElement.innerText") == f"No. {line + 1}000000: in progress"
+    print(f"removing one of them: {min(times):.2f} s")
+    assert min(times) < 1
 
 
 def expect_no_freeze_at_a_burst_of_news(tab):
@@ -96,11 +109,15 @@ def the_largest_older_save_opens_within_a_second(tab):
     wait_for_text(tab, "Nos. 1 to 999999999: finished")
 
 
-def full_storage_loses_no_hint_and_no_work(tab):
-    visit(tab, "")
+def fill_storage(tab):
     tab.evaluate("""for (let size = 1 << 22, key = 0; size >= 1; ) {
         try { localStorage['ballast' + key++] = 'x'.repeat(size) } catch { size >>= 1 }
     }""")
+
+
+def full_storage_loses_no_hint_and_no_work(tab):
+    visit(tab, "")
+    fill_storage(tab)
     tab.click("button.hint")
     ink(tab, "A1", 3, 4)
     assert not tab.evaluate("Object.keys(localStorage).some(key => key.includes('survey/'))")
@@ -111,6 +128,21 @@ def full_storage_loses_no_hint_and_no_work(tab):
     wait_for_text(tab, "Finished with 1 hint.")
     visit(tab, "")
     wait_for_text(tab, "Finished with 1 hint.")
+
+
+def a_removal_lasts_though_storage_is_full(tab):
+    visit(tab, "")
+    tab.click("button.hint")
+    fill_storage(tab)
+    ink(tab, "A1", 3, 4)
+    for button in ["#reach", "#logbook-spring", "#lines .small", "[role=alertdialog] .danger"]:
+        tab.click(button)
+    wait_for_text(tab, "Nothing yet.")
+    visit(tab, "")
+    for button in ["#reach", "#logbook-spring"]:
+        tab.click(button)
+    wait_for_text(tab, "Nothing yet.")
+    assert tab.evaluate(f"{element('#cell-A1')}.ariaLabel") == "A1: carries 12"
 
 
 def hints_and_moves_at_the_same_time_all_count(tab):
@@ -163,6 +195,7 @@ def main():
         a_thousand_lines_open_within_a_second,
         the_largest_older_save_opens_within_a_second,
         full_storage_loses_no_hint_and_no_work,
+        a_removal_lasts_though_storage_is_full,
         hints_and_moves_at_the_same_time_all_count,
         going_back_counts_as_opening,
         a_refused_copy_is_reported,

@@ -1,6 +1,8 @@
 import json
 import test_tabs { BoundingBox, BrowserTab, css, open_blank_tab, open_tab, wait }
-import ./playing { cell, go_to, load_save, nearly_pencil, pair_button, press_keys, said, title }
+import ./playing {
+  cell, go_to, ink, load_save, nearly_pencil, open_logbook, pair_button, press_keys, said, title,
+}
 import ./rules/reach { Reach }
 
 with test_tabs
@@ -174,6 +176,43 @@ test "on a phone either way up, the logbook's box stays in view, and its last li
   ])
   tab.tap("No. 30: in progress")
   expect title(tab) == "The Gorge, no. 30"
+}
+
+test "on a phone either way up, each line and its Remove fit, and each does its own job" {
+  set_time_limit(120s)
+  (width, height) = each((375, 667), (667, 375))
+  tab = open_blank_tab()
+  tab.add_touch_screen()
+  tab.resize(width, height)
+  phone = Phone { tab, width, height }
+  tab.visit("/?reach=spring&survey=1000000000")
+  ink(tab, "A2 2×3")
+  tab.visit("/?reach=spring&survey=1")
+  ink(tab, "A1 3×4")
+  open_logbook(tab)
+  wait(1s)
+  phone.expect_in_view([("#lines button", 40.0)])
+  expect tab.count(css("#lines button")) == 4
+  expect not tab.overflows_horizontally(css(".logbook, #lines, #lines button"))
+
+  tab.tap("Remove no. 1000000000")
+  wait(1s)
+  expect tab.is_visible("Remove no. 1000000000 from the logbook?")
+  expect tab.address() == "/?reach=spring&survey=1"
+  phone.expect_in_view([("[role=alertdialog] button", 40.0)])
+  tab.tap("Cancel")
+  wait(1s)
+  tab.tap("No. 1000000000: in progress")
+  expect title(tab) == "The Spring, no. 1000000000"
+
+  // The focus mustn't go to the box, which would bring the keyboard up.
+  open_logbook(tab)
+  for target in ["Remove no. 1", "Remove it", "Remove no. 1000000000", "Remove it"] {
+    wait(1s)
+    tab.tap(target)
+  }
+
+  expect tab.has_text(css(".logbook"), "Nothing yet.") and tab.is_focused(css(".logbook h2"))
 }
 
 test "random clicks, keys and reloads break nothing" {
