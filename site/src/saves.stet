@@ -100,6 +100,9 @@ pub fn write(place: Place, seen: Record, entries: Entries, finishes: Bool) -> Bo
 // Removes a survey, unless another tab has changed it since `seen`. Its record is saved and not
 // deleted, or an older save's entries would show through.
 pub fn remove(place: Place, seen: Record) {
+  // It doesn't change which survey was last opened.
+  claim never uses bookmark
+
   var record = read_to_change(place)
   if record.remove(seen) { save(work_key(place), json.encode(record)) }
   @news += 1

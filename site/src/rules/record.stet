@@ -167,3 +167,32 @@ pub proof fn unaided_means_no_hint(number: Number, older: Progress, saved: Recor
   claim number >= older.number
   claim number > older.number or (older.entries.is_empty() and not older.is_finished)
 }
+
+// Once it's read back, a removed survey is blank whatever an older save has, and has lost no hint.
+// It's unlisted until another is counted, and a tab that missed the removal can't write there.
+pub proof fn removal_lasts(
+  record: Record,
+  number: Number,
+  older: Progress,
+  hints: Size,
+  entries: Entries,
+) {
+  require not record.is_finished and number > older.finished_count()
+
+  spec reread = Record(number, older, once_removed(record), hints)
+  claim reread.entries.is_empty() and reread.hints >= record.hints
+  claim reread.standing() == if hints <= record.hints { :untouched } else { :in_progress }
+  claim not takes_move(reread, record, entries)
+  claim if record.hints > 0 or record.is_uncounted { once_finished(reread) != :finished(0) }
+}
+
+spec fn once_removed(record: Record) -> Record {
+  var removed = copy record
+  _ = removed.remove(record)
+  removed
+}
+
+spec fn takes_move(record: Record, seen: Record, entries: Entries) -> Bool {
+  var moved = copy record
+  moved.write(seen, entries, false)
+}
