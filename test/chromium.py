@@ -2,33 +2,42 @@
 import contextlib
 import functools
 import http.server
+import itertools
 import json
 import os
 import shutil
+import signal
 import subprocess
 import tempfile
 import threading
 import time
 
+MESSAGE_NUMBERS = itertools.count(1)
+
 
 class Tab:
     def __init__(self, chromium, address):
-        self.chromium, self.address, self.session, self.sent = chromium, address, {}, 0
+        self.chromium, self.address, self.session = chromium, address, {}
         target = self.call("Target.createTarget", url="about:blank")
         self.session = self.call("Target.attachToTarget", flatten=True, **target)
 
-    def call(self, method, **params):
-        self.sent += 1
-        message = {"id": self.sent, "method": method, "params": params, **self.session}
+    def send(self, method, **params):
+        """Doesn't wait for the page, as a person wouldn't."""
+        number = next(MESSAGE_NUMBERS)
+        message = {"id": number, "method": method, "params": params, **self.session}
         self.chromium.stdin.write(json.dumps(message).encode() + b"\0")
         self.chromium.stdin.flush()
+        return number
+
+    def call(self, method, **params):
+        number = self.send(method, **params)
         while True:
             text = bytearray()
             while (byte := self.chromium.stdout.read(1)) != b"\0":
                 assert byte, "Chromium has gone"
                 text += byte
             reply = json.loads(text)
-            if reply.get("id") == self.sent:
+            if reply.get("id") == number:
                 # Code that was sent just as the page was being left has no answer.
                 if method == "Runtime.evaluate" and "navigated" in str(reply.get("error")):
                     return {"result": {}}
@@ -36,22 +45,37 @@ class Tab:
                 return reply["result"]
 
     def evaluate(self, code):
-        reply = self.call("Runtime.evaluate", expression=code, returnByValue=True)
+        reply = self.call("Runtime.evaluate", expression=code, returnByValue=True, awaitPromise=True)
         return reply["result"].get("value")
 
     def wait_for(self, code):
         deadline = time.monotonic() + 30
         while not (value := self.evaluate(code)):
             assert time.monotonic() < deadline, f"this never came true: {code}"
-            time.sleep(0.05)
+            time.sleep(0.01)
         return value
 
-    def click(self, selector, index=0, count=1):
+    def middle(self, selector, index=0):
         box = self.wait_for(f"{element(selector, index)}?.getBoundingClientRect().toJSON()")
-        x, y = box["x"] + box["width"] / 2, box["y"] + box["height"] / 2
-        for kind in ["mousePressed", "mouseReleased"]:
-            press = dict(type=kind, x=x, y=y, button="left", clickCount=count)
-            self.call("Input.dispatchMouseEvent", **press)
+        return box["x"] + box["width"] / 2, box["y"] + box["height"] / 2
+
+    def click(self, selector, index=0, count=1):
+        self.click_at(*self.middle(selector, index), count=count)
+
+    def click_at(self, x, y, count=1, button="left"):
+        press = dict(x=x, y=y, button=button, clickCount=count)
+        self.send("Input.dispatchMouseEvent", type="mousePressed", **press)
+        self.call("Input.dispatchMouseEvent", type="mouseReleased", **press)
+
+    def press(self, key):
+        self.send("Input.dispatchKeyEvent", type="keyDown", key=key)
+        self.call("Input.dispatchKeyEvent", type="keyUp", key=key)
+
+    def slow_down(self, times):
+        self.call("Emulation.setCPUThrottlingRate", rate=times)
+
+    def kill_browser(self):
+        os.killpg(self.chromium.pid, signal.SIGKILL)
 
 
 def element(selector, index=0):
@@ -64,23 +88,39 @@ class QuietHandler(http.server.SimpleHTTPRequestHandler):
 
 
 @contextlib.contextmanager
-def open_tab():
+def new_browser():
+    """Gives a function that starts it, each time with what it had saved."""
     handler = functools.partial(QuietHandler, directory=os.environ["SITE"])
-    server = http.server.ThreadingHTTPServer(("127.0.0.1", 0), handler)
-    threading.Thread(target=server.serve_forever, daemon=True).start()
+    with http.server.ThreadingHTTPServer(("127.0.0.1", 0), handler) as server:
+        threading.Thread(target=server.serve_forever, args=[0.05], daemon=True).start()
+        with tempfile.TemporaryDirectory(ignore_cleanup_errors=True) as profile:
+            try:
+                yield functools.partial(run, profile, f"http://127.0.0.1:{server.server_port}")
+            finally:
+                server.shutdown()
+
+
+@contextlib.contextmanager
+def run(profile, address, *more_flags):
     names = [os.environ.get(name, "") for name in ["CHROME", "CHROME_PATH"]]
     names += ["chromium", "chromium-browser", "google-chrome"]
     program = next(filter(None, map(shutil.which, names)))
-    with tempfile.TemporaryDirectory(ignore_cleanup_errors=True) as profile:
-        flags = ["--headless", "--remote-debugging-pipe", f"--user-data-dir={profile}"]
-        flags += ["--window-size=1280,900", "--force-prefers-reduced-motion"]
-        if os.geteuid() == 0:
-            flags.append("--no-sandbox")  # Chromium won't start as root without this.
+    flags = ["--headless", "--remote-debugging-pipe", f"--user-data-dir={profile}"]
+    flags += ["--window-size=1280,900", "--force-prefers-reduced-motion", *more_flags]
+    if os.geteuid() == 0:
+        flags.append("--no-sandbox")  # Chromium won't start as root without this.
 
-        # Chromium takes its orders on descriptor 3, and answers on 4.
-        command = ["sh", "-c", 'exec "$@" 3<&0 4>&1 >/dev/null 2>&1', "sh", program, *flags]
-        with subprocess.Popen(command, stdin=subprocess.PIPE, stdout=subprocess.PIPE) as chromium:
-            try:
-                yield Tab(chromium, f"http://127.0.0.1:{server.server_port}")
-            finally:
-                chromium.terminate()
+    # Chromium takes its orders on descriptor 3, and answers on 4.
+    command = ["sh", "-c", 'exec "$@" 3<&0 4>&1 >/dev/null 2>&1', "sh", program, *flags]
+    pipes = dict(stdin=subprocess.PIPE, stdout=subprocess.PIPE)
+    with subprocess.Popen(command, start_new_session=True, **pipes) as chromium:
+        try:
+            yield Tab(chromium, address)
+        finally:
+            chromium.terminate()
+
+
+@contextlib.contextmanager
+def open_tab(*flags):
+    with new_browser() as start, start(*flags) as tab:
+        yield tab

@@ -4,25 +4,7 @@ import json
 import time
 
 from chromium import Tab, element, open_tab
-
-FIRST_ANSWER = dict(A1=(3, 4), A2=(2, 1), B2=(3, 3), B3=(2, 4), C1=(1, 1), C2=(2, 2), C3=(3, 4))
-
-
-def visit(tab, query):
-    # While something is on its way to the disk, the page would ask before it's left.
-    tab.wait_for("dispatchEvent(new Event('beforeunload', { cancelable: true }))")
-    tab.evaluate("self.is_left = true")
-    tab.call("Page.navigate", url=f"{tab.address}/{query}")
-    tab.wait_for(f"!self.is_left && location.search && !!{element('#cells button')}")
-
-
-def wait_for_text(tab, text):
-    tab.wait_for(f"document.body.innerText.includes({json.dumps(text)})")
-
-
-def ink(tab, name, depth, speed):
-    tab.click(f"#cell-{name}")
-    tab.click(f"[aria-label^='Depth {depth} × speed {speed} ']:enabled")
+from playing import FIRST_ANSWER, fill_storage, ink, visit, wait_for_text
 
 
 def stored_prefix(tab):
@@ -107,12 +89,6 @@ def the_largest_older_save_opens_within_a_second(tab):
     tab.evaluate(f"localStorage[{json.dumps(stored_prefix(tab) + 'journal')}] = '{journal}'")
     expect_quick_logbook(tab, "spring", 1)
     wait_for_text(tab, "Nos. 1 to 999999999: finished")
-
-
-def fill_storage(tab):
-    tab.evaluate("""for (let size = 1 << 22, key = 0; size >= 1; ) {
-        try { localStorage['ballast' + key++] = 'x'.repeat(size) } catch { size >>= 1 }
-    }""")
 
 
 def full_storage_loses_no_hint_and_no_work(tab):
