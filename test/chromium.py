@@ -78,8 +78,12 @@ class Tab:
         os.killpg(self.chromium.pid, signal.SIGKILL)
 
 
+def elements(selector):
+    return f"Array.from(document.querySelectorAll({json.dumps(selector)}))"
+
+
 def element(selector, index=0):
-    return f"document.querySelectorAll({json.dumps(selector)})[{index}]"
+    return f"{elements(selector)}[{index}]"
 
 
 class QuietHandler(http.server.SimpleHTTPRequestHandler):

@@ -3,9 +3,10 @@
 
 A page test can't press until the page has settled, so this drives the built site in Chromium.
 """
+import contextlib
 import time
 
-from chromium import new_browser, open_tab
+from chromium import Tab, element, elements, new_browser, open_tab
 from playing import (
     FIRST_ANSWER, begin_visit, cell, fill_storage, ink, ink_all, inked, pair, shows, visit,
     wait_for_text,
@@ -85,11 +86,81 @@ def an_early_hint_lowers_no_count():
         assert shows(tab, f"Finished with {hints} hints.")
 
 
+@contextlib.contextmanager
+def slow_disk(tab):
+    """Another tab keeps IndexedDB busy, so that no press can come too late to be early."""
+    other = Tab(tab.chromium, tab.address)
+    other.call("Page.navigate", url=f"{tab.address}/icon.svg")
+    other.wait_for("location.pathname == '/icon.svg'")
+    other.evaluate("""(async () => {
+        for (const { name } of await indexedDB.databases()) {
+            const opening = indexedDB.open(name)
+            await new Promise(resolve => opening.onsuccess = resolve)
+            const names = opening.result.objectStoreNames
+            const store = opening.result.transaction(names, 'readwrite').objectStore(names[0])
+            const keep_busy = () => { if (!self.is_over) store.count().onsuccess = keep_busy }
+            keep_busy()
+        }
+    })()""")
+    tab.call("Page.bringToFront")
+    yield
+    other.evaluate("self.is_over = true")
+
+
+def press_everything(tab):
+    """Presses each key and each button, and says yes to each question."""
+    def press_each(selector, button="left"):
+        for index in range(tab.evaluate(f"{elements(selector)}.length")):
+            if tab.evaluate(f"!!{element(selector, index)}"):
+                tab.click_at(*tab.middle(selector, index), button=button)
+
+    for key in "3 3 h h Backspace p 1 1 p Delete".split():
+        tab.press(key)
+    tab.click("#cell-C2")
+    press_each(".pairs button:enabled", button="right")
+    press_each(".desk button")
+    for selector in [
+        "[aria-label='Start over']", "[role=alertdialog] .danger",
+        "#reach", "#logbook-spring", "#lines .small", "[role=alertdialog] .danger",
+    ]:
+        press_each(selector)
+        assert not shows(tab, "Another tab")
+
+
+def whatever_is_pressed_early_the_survey_is_as_it_was_left(mishap):
+    """Storage has an old state of the survey, and the rest is still on the disk."""
+    with open_tab() as tab:
+        visit(tab, FIRST)
+        ink(tab, "A1", 3, 4)
+        time.sleep(0.3)
+        old_texts = tab.evaluate("({ ...localStorage })")
+        if mishap == "full":
+            fill_storage(tab)
+        tab.click("button.hint")
+        ink_all(tab, FIVE)
+        time.sleep(0.3)
+        if mishap == "crash":
+            tab.evaluate(f"localStorage.clear(); Object.assign(localStorage, {old_texts})")
+
+        with slow_disk(tab):
+            begin_visit(tab, FIRST)
+            assert cell(tab, "A2") == "carries 2", "the disk wasn't held up"
+            press_everything(tab)
+        time.sleep(1)
+        assert not shows(tab, "Another tab")
+        assert tab.evaluate(f"!{element('[role=alertdialog]')}")
+        expect_five_entries(tab)
+        ink_all(tab, FIRST_ANSWER)
+        assert shows(tab, "Finished with 1 hint.")
+
+
 def main():
     work_outlasts_an_early_press_though_storage_is_full()
     work_outlasts_an_early_press_after_a_crash()
     a_finish_outlasts_an_early_press()
     an_early_hint_lowers_no_count()
+    for mishap in ["full", "crash"]:
+        whatever_is_pressed_early_the_survey_is_as_it_was_left(mishap)
 
 
 if __name__ == "__main__":

@@ -30,6 +30,11 @@ claim never uses saves.save except [saves.write, saves.count_hint, saves.remove]
 claim never uses saves.write except [game.keep, game.mark_finished]
 claim never uses saves.count_hint except [game.ask_dipper]
 
+// Some saved work comes back a moment after the page opens. Until it has, a record may be out of
+// date, so none is saved, and the player is asked nothing about one.
+claim before saves.save(_, _) { game.is_ready returned true }
+claim before dialog.confirm { game.is_ready returned true }
+
 view Page() {
   <main class="light" class.finished={game.is_done} on.keydown={keyboard.press(event)}>
     <Header/>

@@ -20,6 +20,11 @@ pub live address: Href = "?reach={@reach.name}&survey={@number}"
 // The survey's record, as this tab last saw it.
 pub var record = saves.read_record(@place)
 
+var has_all_saves = false
+
+// Whether this tab has been shown all that was saved before it opened.
+pub fn is_ready() -> Bool { @has_all_saves }
+
 pub live reach = @place.reach
 pub live number = @place.number
 live puzzle = set_puzzle(@reach, @number)
@@ -88,6 +93,7 @@ task follow_other_tabs {
   restart on saves.news
 
   catch_up()
+  @has_all_saves = saves.is_loaded
 }
 
 // Goes to the survey that was last opened in a reach, or on from there if that's finished.

@@ -130,10 +130,14 @@ data Spilled is Json { text: Text, over: Text? }
 // and the player is told.
 live overflow = storage.records<Spilled>("overflow", on.outside_change: @news += 1)
 
-// They're read a moment after the page opens.
+// They're read a moment after the page opens, and only once :unsent has put back what a crash took.
+// So this stands for both. Stet doesn't promise that order, so test/early_presses.py checks it.
+pub var is_loaded = false
+
 task hear_overflow {
   run while not @overflow.is_loading
 
+  @is_loaded = true
   @news += 1
 }
 
