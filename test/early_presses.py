@@ -9,7 +9,7 @@ import time
 from chromium import Tab, element, elements, new_browser, open_tab
 from playing import (
     FIRST_ANSWER, begin_visit, cell, fill_storage, ink, ink_all, inked, pair, shows, visit,
-    wait_for_text,
+    wait_for_text, wait_until_ready,
 )
 
 FIRST = "?reach=spring&survey=1"
@@ -21,13 +21,12 @@ def press_early(tab, press):
     begin_visit(tab, FIRST)
     press()
     tab.slow_down(1)
-    time.sleep(1)
+    wait_until_ready(tab)
     assert not shows(tab, "Another tab")
 
 
 def expect_five_entries(tab):
     visit(tab, FIRST)
-    time.sleep(1)
     assert {name: cell(tab, name) for name in FIVE} == {name: inked(*FIVE[name]) for name in FIVE}
 
 
@@ -146,11 +145,26 @@ def whatever_is_pressed_early_the_survey_is_as_it_was_left(mishap):
             begin_visit(tab, FIRST)
             assert cell(tab, "A2") == "carries 2", "the disk wasn't held up"
             press_everything(tab)
-        time.sleep(1)
+        wait_until_ready(tab)
         assert not shows(tab, "Another tab")
         assert tab.evaluate(f"!{element('[role=alertdialog]')}")
         expect_five_entries(tab)
         ink_all(tab, FIRST_ANSWER)
+        assert shows(tab, "Finished with 1 hint.")
+
+
+def the_game_goes_on_if_the_browser_refuses(kinds):
+    with open_tab() as tab:
+        refusals = f"""for (const name of {kinds}) Object.defineProperty(self, name, {{
+            get() {{ throw new DOMException('refused', 'SecurityError') }}
+        }})"""
+        tab.call("Page.enable")
+        tab.call("Page.addScriptToEvaluateOnNewDocument", source=refusals)
+        visit(tab, FIRST)
+        tab.press("h")
+        for name, (depth, speed) in FIRST_ANSWER.items():
+            tab.click(f"#cell-{name}")
+            tab.evaluate(f"{element(pair(depth, speed))}.click()")  # The notice may cover it.
         assert shows(tab, "Finished with 1 hint.")
 
 
@@ -161,6 +175,8 @@ def main():
     an_early_hint_lowers_no_count()
     for mishap in ["full", "crash"]:
         whatever_is_pressed_early_the_survey_is_as_it_was_left(mishap)
+    for kinds in [["indexedDB"], ["indexedDB", "localStorage", "sessionStorage"]]:
+        the_game_goes_on_if_the_browser_refuses(kinds)
 
 
 if __name__ == "__main__":

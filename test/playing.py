@@ -17,6 +17,11 @@ def begin_visit(tab, query):
 
 def visit(tab, query):
     begin_visit(tab, query)
+    wait_until_ready(tab)
+
+
+def wait_until_ready(tab):
+    tab.wait_for(f"!!{element('main:not([aria-busy=true])')}")
 
 
 def shows(tab, text):

@@ -8,6 +8,7 @@ import json
 import time
 
 from chromium import element, open_tab
+from playing import wait_until_ready
 
 FINALE_BUTTONS = "[aria-label=Finished] button"
 ANSWER = dict(A1=(3, 4), A2=(2, 1), B2=(3, 3), B3=(2, 4), C1=(1, 1), C2=(2, 2), C3=(3, 4))
@@ -17,6 +18,7 @@ def finish_first_survey(tab):
     tab.call("Page.navigate", url="about:blank")
     tab.call("Storage.clearDataForOrigin", origin=tab.address, storageTypes="all")
     tab.call("Page.navigate", url=tab.address)
+    wait_until_ready(tab)
     for name, (depth, speed) in ANSWER.items():
         tab.click(f"#cell-{name}")
         tab.click(f"[aria-label^='Depth {depth} × speed {speed} ']:enabled")

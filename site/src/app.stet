@@ -31,12 +31,18 @@ claim never uses saves.write except [game.keep, game.mark_finished]
 claim never uses saves.count_hint except [game.ask_dipper]
 
 // Some saved work comes back a moment after the page opens. Until it has, a record may be out of
-// date, so none is saved, and the player is asked nothing about one.
+// date, so none is saved, the player is asked nothing about one, and none decides where to go.
 claim before saves.save(_, _) { game.is_ready returned true }
 claim before dialog.confirm { game.is_ready returned true }
+claim before game.travel(_) { game.is_ready returned true }
 
 view Page() {
-  <main class="light" class.finished={game.is_done} on.keydown={keyboard.press(event)}>
+  <main
+    class="light"
+    aria-busy={not game.is_ready()}
+    class.finished={game.is_done}
+    on.keydown={keyboard.press(event)}
+  >
     <Header/>
     <Board/>
     <Cutaway/>
@@ -94,6 +100,7 @@ view Header() {
 action ask_to_start_over() {
   skip if running
 
+  if not game.is_ready() { return }
   asked_about = copy game.book
   is_sure = await dialog.confirm(
     "Start this survey over?",

@@ -38,6 +38,7 @@ pub view Finale() {
 fn move_on(event: PointerEvent, reach: Reach) {
   proved require event.click_count < 2
 
+  if not game.is_ready() { return }
   game.travel(reach)
   focus_selection()
 }

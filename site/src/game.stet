@@ -22,7 +22,8 @@ pub var record = saves.read_record(@place)
 
 var has_all_saves = false
 
-// Whether this tab has been shown all that was saved before it opened.
+// Whether this tab has caught up with all that was saved before it opened. Until then, a press that
+// depends on a record does nothing.
 pub fn is_ready() -> Bool { @has_all_saves }
 
 pub live reach = @place.reach
@@ -65,8 +66,9 @@ pub live can_redo = @history.can_redo()
 // A logbook goes by a survey's mark, which a damaged save may lack.
 task mark_finished {
   run while @is_done and not @record.is_finished
-  restart on @place, @record
+  restart on @place, @record, @has_all_saves
 
+  if not is_ready() { return }
   _ = saves.write(@place, @record, @record.entries, true)
   catch_up()
 }
@@ -197,6 +199,7 @@ pub fn type_backspace() {
 
 // Asking once explains a step, and asking again takes it.
 pub fn ask_dipper() {
+  if not is_ready() { return }
   if @aside is some(:hint(shown)) { return write(shown.entry()) }
   found = find_hint(@puzzle, @book) else return
   if not saves.count_hint(@place) { return catch_up() }
@@ -211,15 +214,16 @@ pub fn start_over(asked_about: Notebook) {
 
 pub fn step_back() {
   var restored = copy @book.entries
-  if @history.undo(edit restored) { keep(restored) }
+  if is_ready() and @history.undo(edit restored) { keep(restored) }
 }
 
 pub fn step_forward() {
   var restored = copy @book.entries
-  if @history.redo(edit restored) { keep(restored) }
+  if is_ready() and @history.redo(edit restored) { keep(restored) }
 }
 
 fn take_step(changed: Entries) {
+  if not is_ready() { return }
   @aside = none
   if @is_done or changed == @book.entries { return }
   @history.record(@book.entries)

@@ -27,7 +27,7 @@ var listener = shortcuts.Listener()
 
 pub fn press(event: KeyEvent) {
   if digit_of(event) is some(digit) { return game.type_digit(digit) }
-  order = @listener.press(event, commands + unlisted) else return
+  order = order_of(event) else return
   if event.repeat and not repeats_while_held(order) { return }
   match order {
     :move(down, right) => {
@@ -44,6 +44,9 @@ pub fn press(event: KeyEvent) {
     :redo => game.step_forward()
   }
 }
+
+// This is kept out of `press`, so that app.stet's claims can be proved without it.
+fn order_of(event: KeyEvent) -> Order? { @listener.press(event, commands + unlisted) }
 
 fn repeats_while_held(order: Order) -> Bool { order is :move(_, _) | :undo | :redo }
 

@@ -25,6 +25,7 @@ pub view LogbookDialog(reach: Reach, edit logbook: Logbook, on.open: Number, on.
   action ask_to_remove(number: Number) {
     skip if running
 
+    if not game.is_ready() { return }
     @not_removed = none
     place = Place { reach, number }
     asked_about = saves.read_record(place)

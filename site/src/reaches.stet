@@ -45,6 +45,7 @@ pub view ReachDialog(on.close) {
             aria-current={reach == game.reach}
             autofocus={reach == game.reach}
             on.click={
+              if not game.is_ready() { return }
               choose(reach)
               on.close()
             }
