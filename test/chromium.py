@@ -67,9 +67,23 @@ class Tab:
         self.send("Input.dispatchMouseEvent", type="mousePressed", **press)
         self.call("Input.dispatchMouseEvent", type="mouseReleased", **press)
 
+    def tap_at(self, *points):
+        """Taps each point, 0.25 s apart by the events' own times, however busy the machine is."""
+        start = time.time()
+        for index, (x, y) in enumerate(points):
+            for delay, kind, touches in [(0, "touchStart", [dict(x=x, y=y)]), (0.05, "touchEnd", [])]:
+                moment = start + 0.25 * index + delay
+                time.sleep(max(moment - time.time(), 0))
+                self.send("Input.dispatchTouchEvent", type=kind, touchPoints=touches, timestamp=moment)
+
     def press(self, key):
         self.send("Input.dispatchKeyEvent", type="keyDown", key=key)
         self.call("Input.dispatchKeyEvent", type="keyUp", key=key)
+
+    def be_phone(self, width, height):
+        screen = dict(width=width, height=height, deviceScaleFactor=1, mobile=True)
+        self.call("Emulation.setDeviceMetricsOverride", **screen)
+        self.call("Emulation.setTouchEmulationEnabled", enabled=True)
 
     def slow_down(self, times):
         self.call("Emulation.setCPUThrottlingRate", rate=times)
