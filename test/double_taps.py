@@ -1,9 +1,9 @@
 #!/usr/bin/env python3
-"""Double taps on a slow phone, where the second half comes too late for Stet to drop it."""
+"""Double clicks and taps on a slow phone, whose second half comes too late for Stet to drop it."""
 import time
 
 from chromium import element, open_tab
-from playing import cell, ink, inked, shows, visit, wait_for_text
+from playing import FIRST_ANSWER, cell, ink, ink_all, inked, pair, refuse, shows, visit, wait_for_text
 
 
 def tap(tab, *points):
@@ -52,9 +52,93 @@ def a_double_tap_on_the_way_on_writes_nothing():
         wait_for_text(tab, "Nothing yet.")
 
 
+# Each control that can be pressed now, with its box and its middle. A backdrop counts as one.
+CONTROLS = """(() => {
+    const found = []
+    for (const control of document.querySelectorAll('button:enabled, input, dialog')) {
+        const box = control.getBoundingClientRect()
+        const [x, y] = control.open ? [1, 1] : [box.x + box.width / 2, box.y + box.height / 2]
+        if (control.contains(document.elementFromPoint(x, y))) found.push({ control, box, x, y })
+    }
+    return found
+})()"""
+
+NEW_PLACES = CONTROLS + """.filter(now => !before.some(({ control, box }) => control == now.control
+    && (control.open || box.left < now.x && now.x < box.right && box.top < now.y && now.y < box.bottom)
+)).map(({ x, y }) => [x, y])"""
+
+STATE = """[
+    location.href,
+    document.body.innerText,
+    document.activeElement.cloneNode().outerHTML,
+    [...document.querySelectorAll('#cells button')].map(it => it.ariaLabel + it.ariaCurrent),
+]"""
+
+
+def press_and_try_what_it_brings(tab, selector, index=0, place=None):
+    """Makes a first half, and then a second on each control that it has put or uncovered."""
+    tab.evaluate(f"self.before = {CONTROLS}")
+    tab.click_at(*(place or tab.middle(selector, index)))
+    tab.wait_for("new Promise(requestAnimationFrame).then(() => !document.getAnimations().length)")
+    state, places = tab.evaluate(STATE), tab.evaluate(NEW_PLACES)
+    assert places, f"{selector} brought nothing"
+    tab.press("Shift")  # After a key Stet lets a second half through, as it does a late one.
+    for x, y in places:
+        tab.click_at(x, y, count=2)
+        assert tab.evaluate(STATE) == state, f"after {selector}, a second half at {x}, {y} counted"
+
+
+def no_second_half_presses_what_its_first_brought(width, height):
+    with open_tab() as tab:
+        tab.be_phone(width, height)
+        for number in [3, 2, 1]:
+            visit(tab, f"?reach=spring&survey={number}")
+            tab.click("button.hint")
+        ink(tab, "A1", 3, 4)
+        question = "[role=alertdialog] button"
+        yes, no = f"{question}.danger", f"{question}:not(.danger)"
+        for selector in [
+            "[aria-label='How to play']", "dialog .primary",
+            "[aria-label='Start over']", no, "[aria-label='Start over']", yes,
+            "#reach", ".reaches footer button", "#reach", "#reach-beck",
+            "#reach", "#logbook-spring", ".logbook header button", "#logbook-spring",
+            "[aria-label='Remove no. 2']", no, "[aria-label='Remove no. 2']", yes, "#line-1", "#reach",
+        ]:
+            tab.evaluate(f"{element(selector)}.scrollIntoView({{ block: 'nearest' }})")
+            press_and_try_what_it_brings(tab, selector)
+        press_and_try_what_it_brings(tab, "the backdrop", place=(1, 1))
+
+        tab.press("p")
+        ink_all(tab, {name: factors for name, factors in FIRST_ANSWER.items() if name != "C3"})
+        tab.click("#cell-C3")
+        for selector in [pair(3, 4), ".advice button", "[aria-label=Finished] .primary"]:
+            press_and_try_what_it_brings(tab, selector)
+
+        visit(tab, "?reach=spring&survey=4")
+        for key in "ArrowUp ArrowUp ArrowLeft ArrowLeft 3 3 ArrowRight 2 2 ArrowDown 3 4".split():
+            tab.press(key)
+        ink_all(tab, dict(B3=(2, 2), C3=(3, 1), C2=(3, 3)))
+        tab.click("#cell-C1")
+        press_and_try_what_it_brings(tab, pair(4, 1))
+        assert shows(tab, "The Spring is surveyed")
+
+
+def no_second_half_presses_what_a_notice_covered():
+    with open_tab() as tab:
+        tab.be_phone(375, 667)
+        refuse(tab, ["indexedDB", "localStorage"])
+        visit(tab, "")
+        ink(tab, "C2", 1, 1)
+        wait_for_text(tab, "couldn't be saved")
+        press_and_try_what_it_brings(tab, "button:not(main button)")
+
+
 def main():
     a_double_tap_on_a_reach_opens_it_as_it_was_left()
     a_double_tap_on_the_way_on_writes_nothing()
+    for size in [(390, 844), (844, 390)]:
+        no_second_half_presses_what_its_first_brought(*size)
+    no_second_half_presses_what_a_notice_covered()
 
 
 if __name__ == "__main__":

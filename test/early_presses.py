@@ -8,8 +8,8 @@ import time
 
 from chromium import Tab, element, elements, new_browser, open_tab
 from playing import (
-    FIRST_ANSWER, begin_visit, cell, fill_storage, ink, ink_all, inked, pair, shows, visit,
-    wait_for_text, wait_until_ready,
+    FIRST_ANSWER, begin_visit, cell, fill_storage, ink, ink_all, inked, pair, refuse, shows,
+    visit, wait_for_text, wait_until_ready,
 )
 
 FIRST = "?reach=spring&survey=1"
@@ -155,11 +155,7 @@ def whatever_is_pressed_early_the_survey_is_as_it_was_left(mishap):
 
 def the_game_goes_on_if_the_browser_refuses(kinds):
     with open_tab() as tab:
-        refusals = f"""for (const name of {kinds}) Object.defineProperty(self, name, {{
-            get() {{ throw new DOMException('refused', 'SecurityError') }}
-        }})"""
-        tab.call("Page.enable")
-        tab.call("Page.addScriptToEvaluateOnNewDocument", source=refusals)
+        refuse(tab, kinds)
         visit(tab, FIRST)
         tab.press("h")
         for name, (depth, speed) in FIRST_ANSWER.items():

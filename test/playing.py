@@ -59,3 +59,12 @@ def fill_storage(tab):
     tab.evaluate("""for (let size = 1 << 22, key = 0; size >= 1; ) {
         try { localStorage['ballast' + key++] = 'x'.repeat(size) } catch { size >>= 1 }
     }""")
+
+
+def refuse(tab, kinds):
+    """From the next visit on, the browser refuses these kinds of storage."""
+    refusals = f"""for (const name of {kinds}) Object.defineProperty(self, name, {{
+        get() {{ throw new DOMException('refused', 'SecurityError') }}
+    }})"""
+    tab.call("Page.enable")
+    tab.call("Page.addScriptToEvaluateOnNewDocument", source=refusals)
