@@ -55,8 +55,11 @@ class Tab:
             time.sleep(0.01)
         return value
 
+    def box(self, selector, index=0):
+        return self.wait_for(f"{element(selector, index)}?.getBoundingClientRect().toJSON()")
+
     def middle(self, selector, index=0):
-        box = self.wait_for(f"{element(selector, index)}?.getBoundingClientRect().toJSON()")
+        box = self.box(selector, index)
         return box["x"] + box["width"] / 2, box["y"] + box["height"] / 2
 
     def click(self, selector, index=0, count=1):

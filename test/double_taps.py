@@ -52,6 +52,25 @@ def a_double_tap_on_the_way_on_writes_nothing():
         wait_for_text(tab, "Nothing yet.")
 
 
+def tap_where_they_meet(tab, left, right):
+    """Taps two neighbors so near each other that the browser takes it for a double tap."""
+    one, other = (tab.box(selector) for selector in [left, right])
+    y = one["y"] + one["height"] / 2
+    tab.evaluate("addEventListener('mousedown', it => self.count = it.detail, true)")
+    tap(tab, (one["right"] - 5, y), (other["left"] + 5, y))
+    assert tab.evaluate("count") == 2
+
+
+def quick_taps_on_neighbors_count_as_two():
+    with open_tab() as tab:
+        tab.be_phone(390, 844)
+        visit(tab, "")
+        tap_where_they_meet(tab, "#cell-C1", "#cell-C2")
+        tap_where_they_meet(tab, ".tools > :nth-child(1)", ".tools > :nth-child(2)")
+        tap_where_they_meet(tab, pair(2, 2), pair(2, 3))
+        assert cell(tab, "C2") == "maybe 2×2 or 2×3"
+
+
 # Each control that can be pressed now, with its box and its middle. A backdrop counts as one.
 CONTROLS = """(() => {
     const found = []
@@ -77,7 +96,7 @@ STATE = """[
 
 def press_and_try_what_it_brings(tab, selector, index=0, place=None):
     """Makes a first half, and then a second on each control that it has put or uncovered."""
-    tab.evaluate(f"self.before = {CONTROLS}")
+    tab.evaluate(f"void (self.before = {CONTROLS})")
     tab.click_at(*(place or tab.middle(selector, index)))
     tab.wait_for("new Promise(requestAnimationFrame).then(() => !document.getAnimations().length)")
     state, places = tab.evaluate(STATE), tab.evaluate(NEW_PLACES)
@@ -136,6 +155,7 @@ def no_second_half_presses_what_a_notice_covered():
 def main():
     a_double_tap_on_a_reach_opens_it_as_it_was_left()
     a_double_tap_on_the_way_on_writes_nothing()
+    quick_taps_on_neighbors_count_as_two()
     for size in [(390, 844), (844, 390)]:
         no_second_half_presses_what_its_first_brought(*size)
     no_second_half_presses_what_a_notice_covered()

@@ -48,11 +48,12 @@ def main():
             # After a key Stet lets such a click through, so only the page's own guard is left.
             for kind in ["keyDown", "keyUp"]:
                 tab.call("Input.dispatchKeyEvent", type=kind, key="Shift")
-            tab.evaluate(f"{element(FINALE_BUTTONS, index)}.onclick = it => self.heard = it.detail")
+            tab.evaluate("addEventListener('click', it => self.heard = it, true)")
             tab.click(FINALE_BUTTONS, index, count=2)
             time.sleep(0.6)
             assert tab.evaluate("document.body.innerText") == finale, f"{label} ran, after a key"
-            assert tab.evaluate("self.heard") == 2, "the click never reached the button"
+            is_aimed = f"heard.detail == 2 && {element(FINALE_BUTTONS, index)}.contains(heard.target)"
+            assert tab.evaluate(is_aimed), "the click never got past Stet, or missed the button"
 
             tab.click(FINALE_BUTTONS, index)
             tab.wait_for(f"document.body.innerText.includes({json.dumps(outcome)})")

@@ -2,6 +2,7 @@
 import icons { Icon }
 import widgets/dialog
 import ./board { Board }
+import ./clicks
 import ./crossing
 import ./cutaway { Cutaway }
 import ./desk { Desk }
@@ -42,6 +43,7 @@ view Page() {
     aria-busy={not game.is_ready()}
     class.finished={game.is_done}
     on.keydown={keyboard.press(event)}
+    on.mount={clicks.guard_the_page()}
   >
     <Header/>
     <Board/>

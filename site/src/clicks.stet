@@ -1,5 +1,47 @@
-// For buttons that a double click's first half puts under the pointer, or gives a new meaning.
+// What a double click or tap may press. Stet drops a stray second half for just half a second,
+// which a slow phone can spend on the first.
+import browser
 import ./game
+
+// A press that leaves its own control in place moves none of these.
+const steady_buttons = "#cells button, .pairs button:enabled, .tools button:enabled"
+
+// `beside` has the steady buttons that could have been pressed instead.
+data Press { control: Element, x: F64, y: F64, beside: List<Element> }
+
+// The latest press that was let through, and whether the one that's under way wasn't.
+var last: Press? = none
+var is_dropping = false
+
+// These hear a press before any control does, even one in a dialog or a notice.
+pub fn guard_the_page() {
+  window.on_mousedown(event => judge(event), capture: true)
+  window.on_click(event => if @is_dropping and event.detail > 1 { drop(event) }, capture: true)
+}
+
+fn judge(event: MouseEvent) {
+  control = control_of(event.target?.as<Element>() else return)
+  @is_dropping = event.detail > 1 and not (@last is some(first) and first.allows(control))
+  if @is_dropping { return drop(event) }
+  beside = document.query_selector_all(steady_buttons).list()
+  @last = Press { control, x: event.client_x, y: event.client_y, beside }
+}
+
+// The browser takes two quick taps for a double tap even if they're on neighboring buttons.
+fn Press.allows(self, second: Element) -> Bool {
+  second == @control or (@beside.has(second) and @is_in_place())
+}
+
+fn Press.is_in_place(self) -> Bool {
+  document.element_from_point(@x, @y) is some(found) and control_of(found) == @control
+}
+
+fn control_of(element: Element) -> Element { element.closest("button") else element }
+
+fn drop(event: MouseEvent) {
+  event.prevent_default()
+  event.stop_propagation()
+}
 
 // A press by the keyboard counts as a first click.
 pub fn is_first_click(event: PointerEvent) -> Bool { event.click_count <= 1 }

@@ -8,7 +8,7 @@ import ./rules/reach { Reach }
 import ./wording { aid, broken_link }
 
 // These buttons appear where the table was, so a double click on the last pair can land on one.
-// Stet drops its second half for half a second, and `is_first_click` catches any that gets by.
+// clicks.stet drops its second half, and `is_first_click` lets that be proved here.
 pub view Finale() {
   <section class="sheet" aria-label="Finished">
     <h2 tabindex="-1" autofocus>"{game.reach.title} is surveyed"</h2>

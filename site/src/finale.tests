@@ -1,4 +1,4 @@
-import test_tabs { BrowserTab, css, open_blank_tab, open_tab, wait }
+import test_tabs { BoundingBox, BrowserTab, css, open_blank_tab, open_tab, wait }
 import ./playing { cell, finish, nearly_finish, pair_button, pick, press_keys, said, select }
 
 with test_tabs
@@ -81,7 +81,7 @@ test "with reduced motion, the dipper waits to be asked" {
 
 // The Spring's fourth survey can end on 4×1. That's in the table's bottom row, where the finale's
 // buttons appear, and the window's size decides which of them it is.
-fn finish_by_double_click(width: Int, height: Int) -> BrowserTab {
+fn finish_by_double_click(width: Int, height: Int, landing: Str) -> BrowserTab {
   tab = open_blank_tab()
   tab.resize(width, height)
   tab.set_reduced_motion(true)
@@ -89,22 +89,24 @@ fn finish_by_double_click(width: Int, height: Int) -> BrowserTab {
   tab.visit("/")
   select(tab, "A1")
   press_keys(tab, "3 3 right 2 2 down 3 4 right 2 2 down 3 1 left 3 3 left")
+  pair = tab.bounding_box(pair_button(4, 1))
   tab.double_click(pair_button(4, 1))
+  (x, y) = (pair.x + pair.width / 2.0, pair.y + pair.height / 2.0)
+  expect tab.bounding_box(landing).overlaps(BoundingBox { x, y, width: 1.0, height: 1.0 })
+  expect tab.is_focused(css(".sheet h2"))
   tab
 }
 
 test "a double click on the last pair doesn't leave the finished survey" {
   set_time_limit(120s)
-  tab = finish_by_double_click(1000, 600)
+  tab = finish_by_double_click(1000, 600, "Another survey here")
   expect tab.is_visible("The Spring, no. 4")
-  expect tab.is_focused("Another survey here")  // So the second click did land on it.
-  tab.press("enter")
+  tab.press_in("Another survey here", "enter")
   expect tab.is_visible("The Spring, no. 5")
 }
 
 test "a double click on the last pair doesn't start a crossing that wasn't asked for" {
   set_time_limit(120s)
-  tab = finish_by_double_click(1280, 800)
-  expect tab.is_focused("Watch the crossing")
+  tab = finish_by_double_click(1280, 800, "Watch the crossing")
   expect caption(tab).starts_with("Row C")
 }

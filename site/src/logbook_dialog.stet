@@ -1,6 +1,5 @@
 // The dialog that lists a reach's surveys, opens any of them, and removes those in progress.
 import widgets/dialog
-import ./clicks { is_first_click }
 import ./game
 import ./rules/logbook { Logbook }
 import ./rules/place { Number, Place, read_number }
@@ -12,7 +11,6 @@ pub view LogbookDialog(reach: Reach, edit logbook: Logbook, on.open: Number, on.
   var typed = ""
   var is_refused = false
   var not_removed: Number? = none
-  var is_just_answered = false
   live lines = @logbook.lines()
 
   // On a phone, the focus in the box would bring the keyboard up over the lines.
@@ -36,7 +34,6 @@ pub view LogbookDialog(reach: Reach, edit logbook: Logbook, on.open: Number, on.
       is_destructive: true,
     )
 
-    @is_just_answered = true
     if is_sure {
       saves.remove(place, asked_about)
       @logbook = saves.read_logbook(reach)
@@ -56,19 +53,7 @@ pub view LogbookDialog(reach: Reach, edit logbook: Logbook, on.open: Number, on.
     })
   }
 
-  // The second half of a double click on an answer lands here. Stet drops that click, but it would
-  // still take the focus.
-  fn keep_focus(event: PointerEvent) {
-    if is_first_click(event) { @is_just_answered = false }
-    if @is_just_answered { event.prevent_default() }
-  }
-
-  <dialog.Dialog
-    class="logbook"
-    aria-label="Logbook for {reach.title}"
-    on.close={on.close()}
-    on.mousedown={keep_focus(event)}
-  >
+  <dialog.Dialog class="logbook" aria-label="Logbook for {reach.title}" on.close={on.close()}>
     <header>
       <h2 id="logbook-title" tabindex="-1" autofocus={@is_touched}>"{reach.title}’s logbook"</h2>
       <button on.click={on.close()}>"Back"</button>
