@@ -1,4 +1,4 @@
-import test_tabs { BrowserTab, css, open_tab }
+import test_tabs { BrowserTab, css, open_tab, wait }
 import ./playing { cell, gauges, nearly_pencil, pair_button, pick, press_keys, said, select }
 
 with test_tabs
@@ -70,6 +70,31 @@ test "Undo and Redo go a step at a time, and a double click is one step" {
   tab.click("Redo")
   tab.click("Redo")
   expect cell(tab, "A1") == "depth 3, speed 4, carries 12" and tab.is_disabled("Redo")
+}
+
+test "in Pencil, a double click on a pair pencils it in or out, as one move" {
+  set_time_limit(120s)
+  tab = open_tab("/")
+  tab.set_frame_rate(1)
+  select(tab, "A1")
+  tab.click("Pencil")
+  tab.double_click(pair_button(3, 4))
+  expect cell(tab, "A1") == "carries 12, maybe 3×4"
+  wait(1s)
+  tab.double_click(pair_button(3, 4))
+  expect cell(tab, "A1") == "carries 12"
+  tab.click("Undo")
+  expect cell(tab, "A1") == "carries 12, maybe 3×4"
+}
+
+test "a double click on Undo or Redo takes two steps" {
+  set_time_limit(120s)
+  tab = open_tab("/")
+  for speed in 1..=4 { pick(tab, "C2", 1, speed) }
+  tab.double_click("Undo")
+  expect cell(tab, "C2") == "depth 1, speed 2, carries 2"
+  tab.double_click("Redo")
+  expect cell(tab, "C2") == "depth 1, speed 4, carries 4"
 }
 
 test "the table has depths down its side, speeds along its top, and their products between" {
