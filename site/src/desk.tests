@@ -121,6 +121,26 @@ test "a double click on a tool does what one click does, unless it's Undo or Red
   }
 }
 
+test "a double click anywhere in the table makes the one move that a click makes" {
+  set_time_limit(120s)
+  tab = open_tab("/")
+  tab.set_frame_rate(1)
+  select(tab, "C2")
+  press_keys(tab, each("p 2 2 3 1", "p 2 2 3 1 p"))  // Either pen, over two pencil marks.
+  before = cell(tab, "C2")
+  for place in 6..=25 {
+    button = css(".pairs button:enabled:nth-child({place})")
+    if tab.count(button) == 0 { continue }
+    tab.click(button)
+    once = cell(tab, "C2")
+    tab.press("ctrl+z")
+    tab.double_click(button)
+    expect (place, cell(tab, "C2")) == (place, once) and once != before
+    tab.press("ctrl+z")
+    expect (place, cell(tab, "C2")) == (place, before)
+  }
+}
+
 fn begin_with(tab: BrowserTab, keys: Str) {
   tab.reload()
   for name in ["B2", "A1"] {
