@@ -71,6 +71,22 @@ def quick_taps_on_neighbors_count_as_two():
         assert cell(tab, "C2") == "maybe 2×2 or 2×3"
 
 
+def in_pencil_a_double_tap_is_one_press_unless_a_key_comes_between():
+    with open_tab() as tab:
+        tab.be_phone(390, 844)
+        visit(tab, "")
+        tab.press("p")
+        tab.click("#cell-A1")
+        place = tab.middle(pair(3, 4))
+        tap(tab, place, place)
+        assert cell(tab, "A1") == "carries 12, maybe 3×4"
+        tab.click("#cell-C2")
+        tab.click_at(*place)
+        tab.press("ArrowRight")
+        tab.click_at(*place, count=2)
+        assert [cell(tab, "C2"), cell(tab, "C3")] == ["maybe 3×4", "carries 12, maybe 3×4"]
+
+
 # Each control that can be pressed now, with its box and its middle. A backdrop counts as one.
 CONTROLS = """(() => {
     const found = []
@@ -156,6 +172,7 @@ def main():
     a_double_tap_on_a_reach_opens_it_as_it_was_left()
     a_double_tap_on_the_way_on_writes_nothing()
     quick_taps_on_neighbors_count_as_two()
+    in_pencil_a_double_tap_is_one_press_unless_a_key_comes_between()
     for size in [(390, 844), (844, 390)]:
         no_second_half_presses_what_its_first_brought(*size)
     no_second_half_presses_what_a_notice_covered()

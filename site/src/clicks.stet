@@ -6,8 +6,15 @@ import ./game
 // A press that leaves its own control in place moves none of these.
 const steady_buttons = "#cells button, .pairs button:enabled, .tools button:enabled"
 
-// `beside` has the steady buttons that could have been pressed instead.
-data Press { control: Element, x: F64, y: F64, beside: List<Element> }
+data Press {
+  control: Element,
+  x: F64,
+  y: F64,
+  // The steady buttons that could have been pressed instead.
+  beside: List<Element>,
+  // A key may have chosen another cell or pen, so that the same button means something new.
+  has_key_since: Bool = false,
+}
 
 // The latest press that was let through, and whether the one that's under way wasn't.
 var last: Press? = none
@@ -17,6 +24,7 @@ var is_dropping = false
 pub fn guard_the_page() {
   window.on_mousedown(event => judge(event), capture: true)
   window.on_click(event => if @is_dropping and event.detail > 1 { drop(event) }, capture: true)
+  window.on_keydown(_ => if edit @last is some(press) { press.has_key_since = true }, capture: true)
 }
 
 fn judge(event: MouseEvent) {
@@ -27,9 +35,10 @@ fn judge(event: MouseEvent) {
   @last = Press { control, x: event.client_x, y: event.client_y, beside }
 }
 
-// The browser takes two quick taps for a double tap even if they're on neighboring buttons.
+// Whether what the browser takes for this press's second half counts as a press of its own.
 fn Press.allows(self, second: Element) -> Bool {
-  second == @control or (@beside.has(second) and @is_in_place())
+  if second != @control { return @beside.has(second) and @is_in_place() }
+  @has_key_since or not second.matches("button:not(.repeats)")
 }
 
 fn Press.is_in_place(self) -> Bool {

@@ -61,10 +61,10 @@ view Tools() {
     >
       <Icon name={icons.eraser}/>"Erase"
     </button>
-    <button class="ghost" disabled={not game.can_undo} on.click={game.step_back()}>
+    <button class="ghost repeats" disabled={not game.can_undo} on.click={game.step_back()}>
       <Icon name={icons.undo_2}/>"Undo"
     </button>
-    <button class="ghost" disabled={not game.can_redo} on.click={game.step_forward()}>
+    <button class="ghost repeats" disabled={not game.can_redo} on.click={game.step_forward()}>
       <Icon name={icons.redo_2}/>"Redo"
     </button>
     <button
