@@ -147,6 +147,26 @@ test "on a sideways phone, the offer of ink fits, and then the crossing is in vi
   phone.expect_in_view([("#section", 150.0), ("#plan", 150.0), (".sheet button", 20.0)])
 }
 
+test "zoomed in, the cells are large enough, and the page doesn't scroll sideways" {
+  set_time_limit(120s)
+  tab = open_tab(each("/?reach=spring&survey=1", "/?reach=gorge&survey=12"))
+  for (width, height) in [(320, 180), (427, 240), (512, 288)] {
+    tab.resize(width, height)
+    sides = tab.bounding_boxes(css("#cells button")).map(box => min(box.width, box.height))
+    expect (width, sides.filter(side => side < 40.0)) == (width, [])
+    expect not tab.overflows_horizontally(css("html"))
+  }
+}
+
+test "at 400%, a survey can be finished with the pointer, and left for the next" {
+  set_time_limit(120s)
+  tab = open_tab("/")
+  tab.resize(320, 180, pixel_ratio: 4.0)
+  ink(tab, "A1 3×4, A2 2×1, B2 3×3, B3 2×4, C1 1×1, C2 2×2, C3 3×4")
+  tab.click("On to Alder Beck")
+  expect title(tab) == "Alder Beck, no. 1"
+}
+
 test "on a phone either way up, the logbook's box stays in view, and its last line can be reached" {
   set_time_limit(120s)
   (width, height) = each((390, 800), (667, 375))
