@@ -83,9 +83,12 @@ class Tab:
         self.send("Input.dispatchKeyEvent", type="keyDown", key=key)
         self.call("Input.dispatchKeyEvent", type="keyUp", key=key)
 
-    def be_phone(self, width, height):
-        screen = dict(width=width, height=height, deviceScaleFactor=1, mobile=True)
+    def resize(self, width, height, mobile=False):
+        screen = dict(width=width, height=height, deviceScaleFactor=1, mobile=mobile)
         self.call("Emulation.setDeviceMetricsOverride", **screen)
+
+    def be_phone(self, width, height):
+        self.resize(width, height, mobile=True)
         self.call("Emulation.setTouchEmulationEnabled", enabled=True)
 
     def slow_down(self, times):
