@@ -86,8 +86,9 @@ dialog h2 { font: italic 700 1.5rem var(--font-heading) }
   .sheet { padding: 4px 8px 6px }
 }
 
-/* On a sideways phone the board has the window's whole height, and the header moves over the table. */
-@media (orientation: landscape) and (max-width: 1000px) and (max-height: 500px) {
+/* On a sideways phone the board has the window's whole height, and the header moves over the table.
+   A narrower window has no room for a board beside the table, so it keeps to one column. */
+@media (orientation: landscape) and (min-width: 560px) and (max-width: 1000px) and (max-height: 500px) {
   main {
     grid-template:
       "board header" 34px

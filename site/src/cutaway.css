@@ -15,6 +15,6 @@ figcaption {
   white-space: nowrap;
 }
 
-@media (orientation: landscape) and (max-width: 1000px) and (max-height: 500px) {
+@media (orientation: landscape) and (min-width: 560px) and (max-width: 1000px) and (max-height: 500px) {
   figcaption { top: 4px; padding: 1px 10px; font-size: 0.8rem }
 }

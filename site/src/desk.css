@@ -55,7 +55,7 @@ p { flex: 1; max-height: 100%; overflow-y: auto; font-size: 0.95rem; line-height
 }
 
 /* The table has room for its rows first, and the words have the rest. */
-@media (orientation: landscape) and (max-width: 1000px) and (max-height: 500px) {
+@media (orientation: landscape) and (min-width: 560px) and (max-width: 1000px) and (max-height: 500px) {
   .desk {
     --table-height: clamp(210px, 100dvh - 142px, 290px);
     grid-template: minmax(0, 1fr) auto / minmax(0, 1fr) auto;

@@ -6,7 +6,7 @@ p { font-size: 0.95rem }
 p:has(+ p) { margin-bottom: 0 }
 p + p { margin-top: 0; font-weight: 600 }
 
-@media (orientation: landscape) and (max-width: 1000px) and (max-height: 500px) {
+@media (orientation: landscape) and (min-width: 560px) and (max-width: 1000px) and (max-height: 500px) {
   section.sheet { gap: 4px; padding: 6px 8px 8px }
   h2 { margin: 0; font-size: 1.1rem }
   p { margin: 0; font-size: 0.78rem; line-height: 1.2 }

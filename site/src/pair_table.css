@@ -54,6 +54,6 @@
   .pairs button:enabled:hover { box-shadow: 0 0 0 2px var(--primary) }
 }
 
-@media (orientation: landscape) and (max-width: 1000px) and (max-height: 500px) {
+@media (orientation: landscape) and (min-width: 560px) and (max-width: 1000px) and (max-height: 500px) {
   .pairs { gap: 2px; font-size: calc(1.3rem - var(--limit) * 0.06rem) }
 }
