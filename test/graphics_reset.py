@@ -1,7 +1,7 @@
 #!/usr/bin/env python3
 """The whole picture comes back after the browser's graphics are reset, as a driver's can be."""
 from chromium import elements, open_tab
-from playing import visit
+from playing import FIRST_ANSWER, ink, ink_all, visit
 
 GPU = [
     "--enable-gpu", "--use-angle=swiftshader", "--enable-unsafe-swiftshader",
@@ -19,8 +19,9 @@ PICTURES = f"""(async () => {{
 }})()"""
 
 
-def reset_graphics(tab):
-    tab.evaluate("""self.restored = new Set()
+def reset_graphics(tab, while_lost=""):
+    tab.evaluate(f"""self.restored = new Set()
+        addEventListener('contextlost', () => {{ {while_lost} }}, {{ capture: true, once: true }})
         addEventListener('contextrestored', event => restored.add(event.target), true)""")
     tab.send("Browser.crashGpuProcess")
     tab.wait_for(f"restored.size == {elements('canvas')}.length")
@@ -38,8 +39,38 @@ def the_stream_and_the_valley_come_back():
         assert after[2] == valley, "the valley is missing"
 
 
+def every_canvas_comes_back_unasked_each_time():
+    with open_tab(*GPU) as tab:
+        visit(tab, "?reach=spring&survey=1")
+        ink_all(tab, FIRST_ANSWER)
+        finale = tab.evaluate(PICTURES)
+        tab.click("[aria-label=Finished] .primary")
+        beck = tab.evaluate(PICTURES)
+        for while_lost, before in [("", beck), ("history.back()", finale)]:
+            reset_graphics(tab, while_lost)
+            is_back = [now == then for now, then in zip(tab.evaluate(PICTURES), before)]
+            assert all(is_back), f"which canvases are as they were: {is_back}"
+        expect_no_scenery_painted_in_play(tab)
+
+
+def expect_no_scenery_painted_in_play(tab):
+    """It takes too long to paint at each move."""
+    tab.click("[aria-label=Finished] .primary")
+    tab.evaluate(PICTURES)
+    tab.evaluate("""self.wiped = new Set()
+        const { clearRect } = CanvasRenderingContext2D.prototype
+        CanvasRenderingContext2D.prototype.clearRect = function (...box) {
+            wiped.add(this.canvas.id)
+            clearRect.apply(this, box)
+        }""")
+    ink(tab, "A2", 3, 2)
+    tab.evaluate(PICTURES)
+    assert tab.evaluate("[...wiped].sort()") == ["plan", "section"]
+
+
 def main():
     the_stream_and_the_valley_come_back()
+    every_canvas_comes_back_unasked_each_time()
 
 
 if __name__ == "__main__":
