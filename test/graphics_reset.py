@@ -43,6 +43,7 @@ def every_canvas_comes_back_unasked_each_time():
     with open_tab(*GPU) as tab:
         visit(tab, "?reach=spring&survey=1")
         ink_all(tab, FIRST_ANSWER)
+        tab.click("#cell-B2")  # This is where it opens.
         finale = tab.evaluate(PICTURES)
         tab.click("[aria-label=Finished] .primary")
         beck = tab.evaluate(PICTURES)

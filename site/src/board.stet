@@ -51,15 +51,19 @@ fn measure(canvas: HTMLCanvasElement, stream: Stream) -> Frame? {
   }
 }
 
+// What the banks were last painted for, unless a reset of the browser's graphics has wiped them.
+var painted: (Frame, Stream)? = none
+
 fn paint_banks(canvas: HTMLCanvasElement) {
-  var painted: (Frame, Stream)? = none
+  canvas.on_contextrestored(_ => @painted = none)
+  @painted = none
   loop {
     _ = await Window.next_frame()
     stream = stream_of(game.book.survey)
     frame = measure(canvas, stream) else continue
-    if painted == (frame, stream) { continue }
+    if @painted == (frame, stream) { continue }
     draw_banks(frame.begin(canvas) else return, frame.area(), stream)
-    painted = (frame, stream)
+    @painted = (frame, stream)
   }
 }
 

@@ -41,14 +41,18 @@ fn measure(canvas: HTMLCanvasElement) -> Frame? {
   }
 }
 
+// What the valley was last painted for, unless a reset of the browser's graphics has wiped it.
+var painted: Frame? = none
+
 fn paint_valley(canvas: HTMLCanvasElement) {
-  var painted: Frame? = none
+  canvas.on_contextrestored(_ => @painted = none)
+  @painted = none
   loop {
     _ = await Window.next_frame()
     frame = measure(canvas) else continue
-    if painted == frame { continue }
+    if @painted == frame { continue }
     draw_valley(frame.begin(canvas) else return, frame.area(), @width)
-    painted = frame
+    @painted = frame
   }
 }
 
