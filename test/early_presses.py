@@ -126,6 +126,15 @@ def press_everything(tab):
         assert not shows(tab, "Another tab")
 
 
+def expect_as_it_was_left(tab):
+    wait_until_ready(tab)
+    assert cell(tab, "A2") == inked(2, 1) and not shows(tab, "Another tab")
+    assert tab.evaluate(f"!{element('[role=alertdialog]')}")
+    expect_five_entries(tab)
+    ink_all(tab, FIRST_ANSWER)
+    assert shows(tab, "Finished with 1 hint.")
+
+
 def whatever_is_pressed_early_the_survey_is_as_it_was_left(mishap):
     """Storage has an old state of the survey, and the rest is still on the disk."""
     with open_tab() as tab:
@@ -145,12 +154,24 @@ def whatever_is_pressed_early_the_survey_is_as_it_was_left(mishap):
             begin_visit(tab, FIRST)
             assert cell(tab, "A2") == "carries 2", "the disk wasn't held up"
             press_everything(tab)
-        wait_until_ready(tab)
-        assert not shows(tab, "Another tab")
-        assert tab.evaluate(f"!{element('[role=alertdialog]')}")
-        expect_five_entries(tab)
-        ink_all(tab, FIRST_ANSWER)
-        assert shows(tab, "Finished with 1 hint.")
+        expect_as_it_was_left(tab)
+
+
+def a_page_from_the_back_cache_saves_nothing_over_later_work():
+    with open_tab() as tab:
+        visit(tab, FIRST)
+        fill_storage(tab)
+        tab.evaluate("self.is_first_page = true")
+        visit(tab, "?reach=beck&survey=1")
+        visit(tab, FIRST)
+        tab.click("button.hint")
+        ink_all(tab, FIVE)
+        time.sleep(1)
+        with slow_disk(tab):
+            tab.evaluate("history.go(-2)")
+            tab.wait_for("self.is_first_page && document.visibilityState == 'visible'")
+            press_everything(tab)
+        expect_as_it_was_left(tab)
 
 
 def the_game_goes_on_if_the_browser_refuses(kinds):
@@ -171,6 +192,7 @@ def main():
     an_early_hint_lowers_no_count()
     for mishap in ["full", "crash"]:
         whatever_is_pressed_early_the_survey_is_as_it_was_left(mishap)
+    a_page_from_the_back_cache_saves_nothing_over_later_work()
     for kinds in [["indexedDB"], ["indexedDB", "localStorage", "sessionStorage"]]:
         the_game_goes_on_if_the_browser_refuses(kinds)
 
