@@ -21,7 +21,7 @@ def visit(tab, query):
 
 
 def wait_until_ready(tab):
-    tab.wait_for(f"!!{element('main:not([aria-busy=true])')}")
+    tab.wait_for(f"document.readyState == 'complete' && !!{element('main[aria-busy=false]')}")
 
 
 def shows(tab, text):

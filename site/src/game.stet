@@ -92,7 +92,7 @@ task follow_address {
 }
 
 task follow_other_tabs {
-  restart on saves.news
+  restart on saves.news, saves.is_loaded
 
   catch_up()
   @has_all_saves = saves.is_loaded

@@ -34,7 +34,8 @@ pub view LogbookDialog(reach: Reach, edit logbook: Logbook, on.open: Number, on.
       is_destructive: true,
     )
 
-    if is_sure {
+    // Back may have brought the page out of the browser's cache with the question still open.
+    if is_sure and game.is_ready() {
       saves.remove(place, asked_about)
       @logbook = saves.read_logbook(reach)
       if @logbook.standing(number) != :untouched { @not_removed = number }

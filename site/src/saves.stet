@@ -137,8 +137,17 @@ pub var is_loaded = false
 task hear_overflow {
   run while not @overflow.is_loading
 
-  @is_loaded = true
-  @news += 1
+  loop {
+    @is_loaded = true
+    @news += 1
+
+    // They're read again when Back brings the page out of the browser's cache. That has begun by
+    // the next frame, and a later call to the disk waits its turn.
+    await Window.wait_for(["pageshow"])
+    @is_loaded = false
+    _ = await Window.next_frame()
+    _ = await Storage.get_file("overflow")
+  }
 }
 
 fn load(key: Str) -> Text? {
