@@ -71,6 +71,15 @@ def quick_taps_on_neighbors_count_as_two():
         assert cell(tab, "C2") == "maybe 2×2 or 2×3"
 
 
+def a_quick_tap_counts_after_one_on_a_pair_that_is_ruled_out():
+    with open_tab() as tab:
+        tab.be_phone(390, 844)
+        visit(tab, "")
+        tab.click("#cell-A2")
+        tap_where_they_meet(tab, "[aria-label^='Depth 1 × speed 1 ']:disabled", pair(1, 2))
+        assert cell(tab, "A2") == inked(1, 2)
+
+
 def in_pencil_a_double_tap_is_one_press_unless_a_key_comes_between():
     with open_tab() as tab:
         tab.be_phone(390, 844)
@@ -82,6 +91,8 @@ def in_pencil_a_double_tap_is_one_press_unless_a_key_comes_between():
         assert cell(tab, "A1") == "carries 12, maybe 3×4"
         tab.click("#cell-C2")
         tab.click_at(*place)
+        tab.press("Shift")  # One that's held down repeats, but does nothing.
+        tab.click_at(*place, count=2)
         tab.press("ArrowRight")
         tab.click_at(*place, count=2)
         assert [cell(tab, "C2"), cell(tab, "C3")] == ["maybe 3×4", "carries 12, maybe 3×4"]
@@ -172,6 +183,7 @@ def main():
     a_double_tap_on_a_reach_opens_it_as_it_was_left()
     a_double_tap_on_the_way_on_writes_nothing()
     quick_taps_on_neighbors_count_as_two()
+    a_quick_tap_counts_after_one_on_a_pair_that_is_ruled_out()
     in_pencil_a_double_tap_is_one_press_unless_a_key_comes_between()
     for size in [(390, 844), (844, 390)]:
         no_second_half_presses_what_its_first_brought(*size)

@@ -20,19 +20,35 @@ data Press {
 var last: Press? = none
 var is_dropping = false
 
+// When a press on a disabled button ended, if there's been one since. Those send no mousedown.
+var missed_at: F64? = none
+
 // These hear a press before any control does, even one in a dialog or a notice.
 pub fn guard_the_page() {
   window.on_mousedown(event => judge(event), capture: true)
   window.on_click(event => if @is_dropping and event.detail > 1 { drop(event) }, capture: true)
-  window.on_keydown(_ => if edit @last is some(press) { press.has_key_since = true }, capture: true)
+  window.on_pointerup(event => note_miss(event), capture: true)
+  window.on_keydown(event => note_key(event.key), capture: true)
 }
 
 fn judge(event: MouseEvent) {
   control = control_of(event.target?.as<Element>() else return)
-  @is_dropping = event.detail > 1 and not (@last is some(first) and first.allows(control))
+  follows_miss = event.detail == 2 and @missed_at is some(time) and time < event.time_stamp
+  is_second_half = event.detail > 1 and not follows_miss
+  @missed_at = none
+  @is_dropping = is_second_half and not (@last is some(first) and first.allows(control))
   if @is_dropping { return drop(event) }
   beside = document.query_selector_all(steady_buttons).list()
   @last = Press { control, x: event.client_x, y: event.client_y, beside }
+}
+
+fn note_miss(event: MouseEvent) {
+  if event.target?.as<Element>()?.closest(":disabled") is not none { @missed_at = event.time_stamp }
+}
+
+fn note_key(name: Str) {
+  if name is "Shift" | "Control" | "Alt" | "Meta" { return }
+  if edit @last is some(press) { press.has_key_since = true }
 }
 
 // Whether what the browser takes for this press's second half counts as a press of its own.
