@@ -8,17 +8,14 @@ import json
 import time
 
 from chromium import element, open_tab
-from playing import wait_until_ready
+from playing import visit
 
 FINALE_BUTTONS = "[aria-label=Finished] button"
 ANSWER = dict(A1=(3, 4), A2=(2, 1), B2=(3, 3), B3=(2, 4), C1=(1, 1), C2=(2, 2), C3=(3, 4))
 
 
 def finish_first_survey(tab):
-    tab.call("Page.navigate", url="about:blank")
-    tab.call("Storage.clearDataForOrigin", origin=tab.address, storageTypes="all")
-    tab.call("Page.navigate", url=tab.address)
-    wait_until_ready(tab)
+    visit(tab, "")
     for name, (depth, speed) in ANSWER.items():
         tab.click(f"#cell-{name}")
         tab.click(f"[aria-label^='Depth {depth} × speed {speed} ']:enabled")
@@ -32,8 +29,8 @@ def main():
         "Another survey here": "The Spring, no. 2",
         "Watch the crossing": "Row A: 12 + 2 + 3 = 17",
     }
-    with open_tab() as tab:
-        for index, (label, outcome) in enumerate(outcomes.items()):
+    for index, (label, outcome) in enumerate(outcomes.items()):
+        with open_tab() as tab:
             finish_first_survey(tab)
             buttons = f"[...document.querySelectorAll('{FINALE_BUTTONS}')]"
             assert tab.evaluate(f"{buttons}.map(it => it.innerText.trim())") == list(outcomes)
