@@ -19,6 +19,11 @@ PICTURES = f"""(async () => {{
 }})()"""
 
 
+def is_same(picture, other):
+    """The GPU may round a color the other way when it paints the same thing again."""
+    return all(abs(one - another) <= 1 for one, another in zip(picture, other, strict=True))
+
+
 def reset_graphics(tab, while_lost=""):
     tab.evaluate(f"""self.restored = new Set()
         addEventListener('contextlost', () => {{ {while_lost} }}, {{ capture: true, once: true }})
@@ -35,8 +40,8 @@ def the_stream_and_the_valley_come_back():
         reset_graphics(tab)
         tab.click("#cell-A1")
         after = tab.evaluate(PICTURES)
-        assert after[0] == banks, "the stream is missing"
-        assert after[2] == valley, "the valley is missing"
+        assert is_same(after[0], banks), "the stream is missing"
+        assert is_same(after[2], valley), "the valley is missing"
 
 
 def every_canvas_comes_back_unasked_each_time():
@@ -49,7 +54,7 @@ def every_canvas_comes_back_unasked_each_time():
         beck = tab.evaluate(PICTURES)
         for while_lost, before in [("", beck), ("history.back()", finale)]:
             reset_graphics(tab, while_lost)
-            is_back = [now == then for now, then in zip(tab.evaluate(PICTURES), before)]
+            is_back = list(map(is_same, tab.evaluate(PICTURES), before))
             assert all(is_back), f"which canvases are as they were: {is_back}"
         expect_no_scenery_painted_in_play(tab)
 
