@@ -5,6 +5,8 @@ import time
 from chromium import element, open_tab
 from playing import FIRST_ANSWER, cell, ink, ink_all, inked, pair, refuse, shows, visit, wait_for_text
 
+INK, PENCIL, ERASE, UNDO, REDO, HINT = (f".tools > :nth-child({place})" for place in range(1, 7))
+
 
 def tap(tab, *points):
     """Taps with the processor slowed, and waits until the page has heard every tap."""
@@ -66,7 +68,7 @@ def quick_taps_on_neighbors_count_as_two():
         tab.be_phone(390, 844)
         visit(tab, "")
         tap_where_they_meet(tab, "#cell-C1", "#cell-C2")
-        tap_where_they_meet(tab, ".tools > :nth-child(1)", ".tools > :nth-child(2)")
+        tap_where_they_meet(tab, INK, PENCIL)
         tap_where_they_meet(tab, pair(2, 2), pair(2, 3))
         assert cell(tab, "C2") == "maybe 2×2 or 2×3"
 
@@ -78,6 +80,37 @@ def a_quick_tap_counts_after_one_on_a_pair_that_is_ruled_out():
         tab.click("#cell-A2")
         tap_where_they_meet(tab, "[aria-label^='Depth 1 × speed 1 ']:disabled", pair(1, 2))
         assert cell(tab, "A2") == inked(1, 2)
+
+
+def a_quick_tap_on_a_neighbor_writes_nothing_after_a_dropped_move():
+    with open_tab() as tab:
+        tab.be_phone(390, 844)
+        visit(tab, "")
+        ink(tab, "C2", 1, 4)
+        # A page isn't told of its own writes, so this stands for another tab's that it has missed.
+        tab.evaluate("""{
+            const key = Object.keys(localStorage).find(key => key.endsWith('/work'))
+            localStorage[key] = localStorage[key].replace('"depth":1,"speed":4', '"depth":4,"speed":1')
+        }""")
+        assert cell(tab, "C2") == inked(1, 4)
+        tap_where_they_meet(tab, pair(2, 2), pair(2, 3))
+        assert cell(tab, "C2") == inked(4, 1) and shows(tab, "Another tab changed this survey")
+        tap(tab, tab.middle(pair(2, 3)))
+        assert cell(tab, "C2") == inked(2, 3)
+
+
+def a_quick_tap_that_strays_from_redo_asks_for_no_hint():
+    with open_tab() as tab:
+        tab.be_phone(390, 844)
+        visit(tab, "")
+        ink_all(tab, dict(A1=(3, 4), A2=(2, 1)))
+        for _ in range(2):
+            tab.click(UNDO)
+        tap_where_they_meet(tab, REDO, HINT)
+        assert [cell(tab, "A1"), cell(tab, "A2")] == [inked(3, 4), "carries 2"]
+        assert tab.evaluate(f"{element(HINT)}.innerText.trim()") == "Hint"
+        ink_all(tab, FIRST_ANSWER)
+        assert shows(tab, "Finished unaided.")
 
 
 def in_pencil_a_double_tap_is_one_press_unless_a_key_comes_between():
@@ -184,6 +217,8 @@ def main():
     a_double_tap_on_the_way_on_writes_nothing()
     quick_taps_on_neighbors_count_as_two()
     a_quick_tap_counts_after_one_on_a_pair_that_is_ruled_out()
+    a_quick_tap_on_a_neighbor_writes_nothing_after_a_dropped_move()
+    a_quick_tap_that_strays_from_redo_asks_for_no_hint()
     in_pencil_a_double_tap_is_one_press_unless_a_key_comes_between()
     for size in [(390, 844), (844, 390)]:
         no_second_half_presses_what_its_first_brought(*size)

@@ -157,6 +157,27 @@ def whatever_is_pressed_early_the_survey_is_as_it_was_left(mishap):
         expect_as_it_was_left(tab)
 
 
+def early_on_a_survey_opens_by_its_number_but_not_by_its_reach():
+    with open_tab() as tab:
+        visit(tab, "?reach=spring&survey=7")
+        fill_storage(tab)
+        ink(tab, "A2", 3, 4)
+        time.sleep(1)
+        with slow_disk(tab):
+            begin_visit(tab, FIRST)
+            tab.click("#reach")
+            tab.click("#reach-beck")
+            assert shows(tab, "The Spring, no. 1") and shows(tab, "Down the river")
+            tab.click("#logbook-spring")
+            tab.wait_for("document.activeElement.id == 'survey-number'")
+            tab.call("Input.insertText", text="7")
+            tab.click(".logbook form button")
+            wait_for_text(tab, "The Spring, no. 7")
+            assert cell(tab, "A2") == "carries 12", "the disk wasn't held up"
+        wait_until_ready(tab)
+        assert cell(tab, "A2") == inked(3, 4) and not shows(tab, "Another tab")
+
+
 def a_page_from_the_back_cache_saves_nothing_over_later_work():
     with open_tab() as tab:
         visit(tab, FIRST)
@@ -192,6 +213,7 @@ def main():
     an_early_hint_lowers_no_count()
     for mishap in ["full", "crash"]:
         whatever_is_pressed_early_the_survey_is_as_it_was_left(mishap)
+    early_on_a_survey_opens_by_its_number_but_not_by_its_reach()
     a_page_from_the_back_cache_saves_nothing_over_later_work()
     for kinds in [["indexedDB"], ["indexedDB", "localStorage", "sessionStorage"]]:
         the_game_goes_on_if_the_browser_refuses(kinds)

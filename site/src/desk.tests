@@ -1,5 +1,7 @@
 import test_tabs { BrowserTab, css, open_tab, wait }
-import ./playing { cell, gauges, nearly_pencil, pair_button, pick, press_keys, said, select }
+import ./playing {
+  cell, gauges, lost_scrap, nearly_pencil, pair_button, pick, press_keys, said, select,
+}
 
 with test_tabs
 
@@ -15,6 +17,27 @@ test "picking a pair fills the cell and moves its row's gauge" {
   pick(tab, "C2", 2, 3)
   expect gauges(tab)[2] == "Row C carries 19, too much"
   expect said(tab) == "Row C carries 19, which is 2 more than 17."
+}
+
+test "the notebook says what each kind of scrap leaves to work out" {
+  tab = open_tab("/")
+  for (name, words) in [
+    ("B1", "A boulder carries nothing, so the rest of its row takes the whole flow."),
+    ("A3", "The dipper measured all of this: depth 1 × speed 3 carries 3."),
+    (
+      "A1",
+      "This cell carries 12. Which depth × speed makes 12? Its depth has to be within 1 of each neighbor’s.",
+    ),
+    ("B3", "This cell’s speed is 4. Which depth suits its neighbors, and makes its row add up?"),
+    ("C2", lost_scrap),
+  ] {
+    select(tab, name)
+    expect said(tab) == words
+  }
+
+  tab.visit("/?reach=spring&survey=2")
+  select(tab, "A1")
+  expect said(tab) == "This cell is 2 deep. Which speed makes its row add up?"
 }
 
 test "the table only offers pairs that fit the scrap" {
@@ -56,6 +79,18 @@ test "pencil marks are toggled, and never count toward a row" {
   tab.click("Ink")
   tab.click(pair_button(2, 2))
   expect gauges(tab)[2] == "Row C carries 17 exactly"
+}
+
+test "a right click turns ink into a maybe, and a move after Undo leaves nothing to redo" {
+  tab = open_tab("/")
+  pick(tab, "C2", 2, 2)
+  tab.right_click(pair_button(1, 4))
+  expect cell(tab, "C2") == "maybe 1×4 or 2×2" and gauges(tab)[2] == "Row C carries 13 of 17"
+  tab.click("Undo")
+  expect cell(tab, "C2") == "depth 2, speed 2, carries 4"
+  expect gauges(tab)[2] == "Row C carries 17 exactly" and tab.is_enabled("Redo")
+  tab.click("Only the depth, 3")
+  expect cell(tab, "C2") == "depth 3" and tab.is_disabled("Redo")
 }
 
 test "Undo and Redo go a step at a time, and a double click is one step" {

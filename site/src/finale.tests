@@ -1,5 +1,5 @@
 import test_tabs { BoundingBox, BrowserTab, css, open_blank_tab, open_tab, wait }
-import ./playing { cell, finish, nearly_finish, pair_button, pick, press_keys, said, select }
+import ./playing { cell, finish, nearly_finish, pair_button, pick, press_keys, said, select, title }
 
 with test_tabs
 
@@ -67,6 +67,18 @@ test "another survey in the same reach is a new one, with a clean notebook" {
   tab.click("Another survey here")
   expect tab.is_visible("The Spring, no. 2") and cell(tab, "A1") == "depth 2"
   expect tab.is_disabled("Undo") and tab.is_disabled("Start over")
+}
+
+test "the last reach's finale counts its hints, and has no reach to go on to" {
+  set_time_limit(120s)
+  tab = open_tab("/?reach=gorge&survey=12")
+  tab.set_frame_rate(1)
+  while not tab.is_visible("The Gorge is surveyed") { tab.press("h") }
+  expect tab.has_text(css(".sheet"), "All 7 cross sections carry exactly 99,")
+  expect playing.aid(tab) == "Finished with 35 hints."
+  expect tab.texts(css(".sheet button")) == ["Another survey here", "Watch the crossing"]
+  tab.click("Another survey here")
+  expect title(tab) == "The Gorge, no. 13"
 }
 
 test "with reduced motion, the dipper waits to be asked" {

@@ -1,5 +1,5 @@
 import test_tabs { BrowserTab, css, open_tab }
-import ./playing { cell, press_keys, said, select }
+import ./playing { cell, lost_scrap, press_keys, said, select }
 
 with test_tabs
 
@@ -27,6 +27,20 @@ test "a digit that doesn't fit is refused, with the reason" {
   press_keys(tab, "3 3")
   expect said(tab) == "3×3 is 9, but this cell carries 12."
   expect cell(tab, "A1") == "depth 3, carries 12"
+}
+
+test "a digit with Ctrl or Alt does nothing, and nor does 0, and Delete erases" {
+  tab = open_tab("/")
+  select(tab, "C2")
+  for name in ["ctrl+3", "alt+3", "0"] {
+    tab.press(name)
+    expect cell(tab, "C2") == "blank" and tab.is_disabled("Undo") and said(tab) == lost_scrap
+  }
+
+  tab.press("3")
+  expect cell(tab, "C2") == "depth 3"
+  tab.press("delete")
+  expect cell(tab, "C2") == "blank"
 }
 
 test "the arrows stop at the banks, and a boulder or a whole scrap can't be typed over" {

@@ -27,6 +27,12 @@ test "a link opens its survey, and Back and Forward go between those that were o
   expect title(tab) == "Alder Beck, no. 1"
 }
 
+test "a link may have its parts in any order, others beside them, and zeros before its number" {
+  tab = open_tab("/?survey=007&reach=spring&from=friend")
+  expect title(tab) == "The Spring, no. 7" and tab.address() == "/?reach=spring&survey=7"
+  expect not tab.is_visible(no_survey)
+}
+
 test "an address that names no survey opens the last, and says so unless it's bare" {
   set_time_limit(120s)
   tab = open_tab(twelfth)

@@ -33,6 +33,14 @@ test "any survey opens by its number, and each keeps its own work" {
   expect logbook_lines(tab) == []
 }
 
+test "a number may have spaces round it, and a comma between its thousands" {
+  tab = open_tab("/")
+  open_logbook(tab)
+  tab.type("Survey number", " 1,000 ")
+  tab.click("Open")
+  expect title(tab) == "The Spring, no. 1000" and tab.address() == "/?reach=spring&survey=1000"
+}
+
 test "anything but a number in range is refused, and changes nothing" {
   set_time_limit(120s)
   tab = open_tab("/")

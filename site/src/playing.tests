@@ -11,6 +11,8 @@ import test_tabs { BrowserTab, css }
 pub const dropped =
   "Another tab changed this survey, so that move wasn't made. Choose a cell to go on."
 
+pub const lost_scrap = "This scrap was lost. Work out what the cell carries from its row, and its depth from its neighbors."
+
 pub fn cell(tab: BrowserTab, name: Str) -> Text {
   label = tab.attribute(css("#cell-{name}"), "aria-label") else panic("the cell has no label")
   label.strip_prefix("{name}: ") else panic("the cell's label has another name")

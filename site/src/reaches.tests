@@ -32,6 +32,20 @@ test "a hint doesn't follow the player to another reach" {
   expect tab.is_visible("Hint")
 }
 
+test "the pen, the selection and Undo start afresh in each survey, even by Back" {
+  tab = open_tab("/")
+  tab.click("Pencil")
+  pick(tab, "A1", 3, 4)
+  expect pen(tab) == ["Pencil"]
+  go_to(tab, "beck")
+  expect pen(tab) == ["Ink"]
+  tab.back()
+  expect pen(tab) == ["Ink"] and tab.texts(css(".advice h2")) == ["B2"]
+  expect cell(tab, "A1") == "carries 12, maybe 3×4" and tab.is_disabled("Undo")
+}
+
+fn pen(tab: BrowserTab) -> List<Text> { tab.texts(css(".tools [aria-pressed=true]")) }
+
 test "one stray press on Start over loses nothing" {
   set_time_limit(120s)
   tab = open_tab("/")
