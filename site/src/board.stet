@@ -1,6 +1,7 @@
 // The river from above. Canvases draw it, under a clear button for each cell, which serves the
 // pointer, the keyboard and screen readers. CSS places the buttons, and the drawing follows them.
 import browser
+import ./clicks
 import ./crossing
 import ./drawing/banks { Stream, draw_banks }
 import ./drawing/pen { Frame }
@@ -27,6 +28,7 @@ pub view Board() {
           aria-label={describe_cell(game.book, spot)}
           aria-current={spot == game.selected}
           tabindex={if spot == game.selected { 0 } else { -1 }}
+          data-clicks={clicks.Kind.choice.name}
           on.click={game.select(spot)}
         ></button>
       }

@@ -1,16 +1,40 @@
-// What a double click or tap may press. Stet drops a stray second half for just half a second,
-// which a slow phone can spend on the first.
+// What the second half of a double click or tap may press, anywhere on the page. Stet drops a stray
+// one for just half a second, which a slow phone can spend on the first.
+//
+// A second half is dropped, unless it's a press in its own right. That's one on the same button
+// after a key, one that follows a press on a disabled button, or one that this table allows.
 import browser
 import ./game
 
-// A press that leaves its own control in place moves none of these.
-const steady_buttons = "#cells button, .pairs button:enabled, .tools button:enabled"
+// A button gives its kind as in `data-clicks={clicks.Kind.entry.name}`, or else it's ordinary.
+// - `is_steady`: it takes a quick press that follows one on something else, if it could already be
+//   pressed and that's still in place.
+// - `repeats`: it takes both halves of a double click.
+pub table Kind | is_steady: Bool | repeats: Bool {
+  ordinary     | false           | false
+  choice       | true            | false  // A cell or a pen.
+  entry        | true            | false  // The table, and Erase.
+  inking_in    | false           | false
+  history      | true            | true
+  hint         | true            | false
+}
+
+// Whether a button turns down even a second half that's a press in its own right.
+fn Kind.refuses_second_half(self) -> Bool {
+  match self {
+    :ordinary | :choice | :history => false
+    // The first half brought another tab's work to light, and this one wasn't meant for that.
+    :entry | :inking_in => game.is_interrupted
+    // A hint is counted for good, so a tap that strays from Redo mustn't ask for one.
+    :hint => true
+  }
+}
 
 data Press {
   control: Element,
   x: F64,
   y: F64,
-  // The steady buttons that could have been pressed instead.
+  // The buttons with a kind that could have been pressed instead.
   beside: List<Element>,
   // A key may have chosen another cell or pen, so that the same button means something new.
   has_key_since: Bool = false,
@@ -25,21 +49,27 @@ var missed_at: F64? = none
 
 // These hear a press before any control does, even one in a dialog or a notice.
 pub fn guard_the_page() {
-  window.on_mousedown(event => judge(event), capture: true)
-  window.on_click(event => if @is_dropping and event.detail > 1 { drop(event) }, capture: true)
+  window.on_mousedown(event => judge_press(event), capture: true)
+  window.on_click(event => judge_click(event), capture: true)
   window.on_pointerup(event => note_miss(event), capture: true)
   window.on_keydown(event => note_key(event.key), capture: true)
 }
 
-fn judge(event: MouseEvent) {
+fn judge_press(event: MouseEvent) {
   control = control_of(event.target?.as<Element>() else return)
   follows_miss = event.detail == 2 and @missed_at is some(time) and time < event.time_stamp
   is_second_half = event.detail > 1 and not follows_miss
   @missed_at = none
   @is_dropping = is_second_half and not (@last is some(first) and first.allows(control))
   if @is_dropping { return drop(event) }
-  beside = document.query_selector_all(steady_buttons).list()
+  beside = document.query_selector_all("[data-clicks]:enabled").list()
   @last = Press { control, x: event.client_x, y: event.client_y, beside }
+}
+
+fn judge_click(event: MouseEvent) {
+  if event.detail < 2 { return }  // A press by the keyboard has a count of 0.
+  control = control_of(event.target?.as<Element>() else return)
+  if @is_dropping or kind_of(control).refuses_second_half() { drop(event) }
 }
 
 fn note_miss(event: MouseEvent) {
@@ -51,10 +81,14 @@ fn note_key(name: Str) {
   if edit @last is some(press) { press.has_key_since = true }
 }
 
-// Whether what the browser takes for this press's second half counts as a press of its own.
+// Whether what the browser takes for this press's second half is a press in its own right.
 fn Press.allows(self, second: Element) -> Bool {
-  if second != @control { return @beside.has(second) and @is_in_place() }
-  @has_key_since or not second.matches("button:not(.repeats)")
+  kind = kind_of(second)
+  if second != @control {
+    return kind.is_steady and @beside.has(second) and @is_in_place()
+  }
+
+  @has_key_since or kind.repeats or not second.matches("button")
 }
 
 fn Press.is_in_place(self) -> Bool {
@@ -63,14 +97,12 @@ fn Press.is_in_place(self) -> Bool {
 
 fn control_of(element: Element) -> Element { element.closest("button") else element }
 
+fn kind_of(control: Element) -> Kind {
+  name = control.get_attribute("data-clicks") else return :ordinary
+  Kind.from_name(name) else panic("a button's data-clicks names no kind")
+}
+
 fn drop(event: MouseEvent) {
   event.prevent_default()
   event.stop_propagation()
 }
-
-// A press by the keyboard counts as a first click.
-pub fn is_first_click(event: PointerEvent) -> Bool { event.click_count <= 1 }
-
-// If the first half of a double click brought another tab's work to light, the second wasn't meant
-// for that.
-pub fn may_write(event: PointerEvent) -> Bool { is_first_click(event) or not game.is_interrupted }

@@ -1,7 +1,7 @@
 // Where the player works: a word about the selected cell, the table of pairs, and the tools.
 import icons { Icon }
 import ./advice
-import ./clicks { is_first_click, may_write }
+import ./clicks
 import ./explaining { explain }
 import ./game
 import ./keyboard { focus_selection }
@@ -30,7 +30,7 @@ pub view Desk() {
       <h2>{cell_name(game.selected)}</h2>
       <p id="advice" role="status">{@remark}</p>
       if game.book.is_ready_to_ink() {
-        <button class="primary" on.click={if may_write(event) { ink_them_in() }}>
+        <button class="primary" data-clicks={clicks.Kind.inking_in.name} on.click={ink_them_in()}>
           "Ink them in"
         </button>
       }
@@ -48,29 +48,49 @@ fn ink_them_in() {
 
 view Tools() {
   <div class="tools">
-    <button aria-pressed={not game.is_pencilling} on.click={game.set_pencilling(false)}>
+    <button
+      aria-pressed={not game.is_pencilling}
+      data-clicks={clicks.Kind.choice.name}
+      on.click={game.set_pencilling(false)}
+    >
       <Icon name={icons.pen_tool}/>"Ink"
     </button>
-    <button aria-pressed={game.is_pencilling} on.click={game.set_pencilling(true)}>
+    <button
+      aria-pressed={game.is_pencilling}
+      data-clicks={clicks.Kind.choice.name}
+      on.click={game.set_pencilling(true)}
+    >
       <Icon name={icons.pencil}/>"Pencil"
     </button>
     <button
       class="ghost"
       disabled={game.book.entry(game.selected) == :blank}
-      on.click={if may_write(event) { game.write(:blank) }}
+      data-clicks={clicks.Kind.entry.name}
+      on.click={game.write(:blank)}
     >
       <Icon name={icons.eraser}/>"Erase"
     </button>
-    <button class="ghost repeats" disabled={not game.can_undo} on.click={game.step_back()}>
+    <button
+      class="ghost"
+      disabled={not game.can_undo}
+      data-clicks={clicks.Kind.history.name}
+      on.click={game.step_back()}
+    >
       <Icon name={icons.undo_2}/>"Undo"
     </button>
-    <button class="ghost repeats" disabled={not game.can_redo} on.click={game.step_forward()}>
+    <button
+      class="ghost"
+      disabled={not game.can_redo}
+      data-clicks={clicks.Kind.history.name}
+      on.click={game.step_forward()}
+    >
       <Icon name={icons.redo_2}/>"Redo"
     </button>
     <button
       class="hint"
       class.primary={game.aside is some(:hint(_))}
-      on.click={if is_first_click(event) { game.ask_dipper() }}
+      data-clicks={clicks.Kind.hint.name}
+      on.click={game.ask_dipper()}
     >
       <Icon name={icons.bird}/>
       {@hint_label}

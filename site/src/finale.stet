@@ -1,14 +1,11 @@
 // What takes the desk's place once a survey is finished.
 import icons { Icon }
-import ./clicks { is_first_click }
 import ./crossing
 import ./game
 import ./keyboard { focus_selection }
 import ./rules/reach { Reach }
 import ./wording { aid, broken_link }
 
-// These buttons appear where the table was, so a double click on the last pair can land on one.
-// clicks.stet drops its second half, and `is_first_click` lets that be proved here.
 pub view Finale() {
   <section class="sheet" aria-label="Finished">
     <h2 tabindex="-1" autofocus>"{game.reach.title} is surveyed"</h2>
@@ -21,18 +18,28 @@ pub view Finale() {
     if game.aside is some(:broken_link) { <p role="status">{broken_link}</p> }
     <div class="row">
       if Reach.all.get(Int(game.reach) + 1) is some(next) {
-        <button class="primary" on.click={if is_first_click(event) { move_on(event, next) }}>
+        <button class="primary" on.click={press(event, :move_on(next))}>
           "On to {next.title}" <Icon name={icons.arrow_right}/>
         </button>
       }
-      <button on.click={if is_first_click(event) { move_on(event, game.reach) }}>
-        "Another survey here"
-      </button>
-      <button class="ghost" on.click={if is_first_click(event) { watch(event) }}>
+      <button on.click={press(event, :move_on(game.reach))}>"Another survey here"</button>
+      <button class="ghost" on.click={press(event, :watch)}>
         <Icon name={icons.play}/>"Watch the crossing"
       </button>
     </div>
   </section>
+}
+
+type Choice = move_on(Reach) | watch
+
+// These buttons appear where the table was, so a double click on the last pair can land on one.
+// clicks.stet drops that, but a proof can't see its listeners, so every second half stops here too.
+fn press(event: PointerEvent, choice: Choice) {
+  if event.click_count > 1 { return }
+  match choice {
+    :move_on(reach) => move_on(event, reach)
+    :watch => watch(event)
+  }
 }
 
 fn move_on(event: PointerEvent, reach: Reach) {

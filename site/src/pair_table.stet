@@ -1,5 +1,5 @@
 // A times table to pick a pair from, with depths down the side and speeds along the top.
-import ./clicks { may_write }
+import ./clicks
 import ./game
 import ./rules/river { Pair }
 
@@ -21,7 +21,8 @@ pub view PairTable() {
           class.known={@reading.depth == depth}
           aria-label="Only the depth, {depth}"
           disabled={game.is_pencilling or not game.can_write(:depth(depth))}
-          on.click={if may_write(event) { game.write(:depth(depth)) }}
+          data-clicks={clicks.Kind.entry.name}
+          on.click={game.write(:depth(depth))}
         >
           {depth}
         </button>
@@ -42,7 +43,8 @@ view PairButton(pair: Pair) {
     aria-label="Depth {pair.depth} × speed {pair.speed} = {pair.carried()}"
     aria-pressed={@is_inked or @is_pencilled}
     disabled={not game.can_write(:ink(pair))}
-    on.click={if may_write(event) { game.choose(pair) }}
+    data-clicks={clicks.Kind.entry.name}
+    on.click={game.choose(pair)}
     on.contextmenu.prevent={game.pencil(pair)}
   >
     {pair.carried()}
