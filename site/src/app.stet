@@ -12,13 +12,14 @@ import ./game
 import ./help { HelpDialog }
 import ./keyboard
 import ./reaches { ReachDialog }
-import ./saves
+import ./saves/records
+import ./saves/texts
 
 with Lettering = Unheeded {}
 
 // Undo's history isn't saved, so a notebook is only wiped once the player has said yes.
 claim before game.start_over(_) { dialog.confirm returned true }
-claim before saves.remove(_, _) { dialog.confirm returned true }
+claim before records.remove(_, _) { dialog.confirm returned true }
 
 // The finale's buttons can only act through the two functions that refuse a second click.
 claim never uses game.travel except [finale.move_on, reaches.choose]
@@ -27,13 +28,13 @@ claim never uses crossing.set_out except [finale.watch, crossing.celebrate]
 
 // Only a move, a hint or a removal saves a record, or else the mending of a finished survey's mark.
 // So opening a survey can't disturb another.
-claim never uses saves.save except [saves.write, saves.count_hint, saves.remove]
-claim never uses saves.write except [game.keep, game.mark_finished]
-claim never uses saves.count_hint except [game.ask_dipper]
+claim never uses texts.save except [records.write, records.count_hint, records.remove]
+claim never uses records.write except [game.keep, game.mark_finished]
+claim never uses records.count_hint except [game.ask_dipper]
 
 // Some saved work comes back a moment after the page opens. Until it has, a record may be out of
 // date, so none is saved, the player is asked nothing about one, and none decides where to go.
-claim before saves.save(_, _) { game.is_ready returned true }
+claim before texts.save(_, _) { game.is_ready returned true }
 claim before dialog.confirm { game.is_ready returned true }
 claim before game.travel(_) { game.is_ready returned true }
 

@@ -10,7 +10,10 @@ import ./rules/place { Link, Place, read_link }
 import ./rules/reach { Reach }
 import ./rules/river { Measure, Pair }
 import ./rules/setter { set_puzzle }
-import ./saves
+import ./saves/bookmarks
+import ./saves/news
+import ./saves/records
+import ./saves/texts
 
 live link = read_link(router.query("reach"), router.query("survey"))
 
@@ -18,7 +21,7 @@ pub var place = place_for(@link)
 pub live address: Href = "?reach={@reach.name}&survey={@number}"
 
 // The survey's record, as this tab last saw it.
-pub var record = saves.read_record(@place)
+pub var record = records.read_record(@place)
 
 var has_all_saves = false
 
@@ -69,12 +72,12 @@ task mark_finished {
   restart on @place, @record, @has_all_saves
 
   if not is_ready() { return }
-  _ = saves.write(@place, @record, @record.entries, true)
+  _ = records.write(@place, @record, @record.entries, true)
   catch_up()
 }
 
 fn place_for(followed: Link) -> Place {
-  if followed is :survey(named) { named } else { saves.last_opened() }
+  if followed is :survey(named) { named } else { bookmarks.last_opened() }
 }
 
 task follow_address {
@@ -92,16 +95,16 @@ task follow_address {
 }
 
 task follow_other_tabs {
-  restart on saves.news, saves.is_loaded
+  restart on news.count, texts.is_loaded
 
   catch_up()
-  @has_all_saves = saves.is_loaded
+  @has_all_saves = texts.is_loaded
 }
 
 // Goes to the survey that was last opened in a reach, or on from there if that's finished.
 pub fn travel(to: Reach) {
-  start = if to == @reach { @number } else { saves.last_opened_in(to) }
-  open(Place { reach: to, number: saves.read_logbook(to).unfinished_from(start) })
+  start = if to == @reach { @number } else { bookmarks.last_opened_in(to) }
+  open(Place { reach: to, number: records.read_logbook(to).unfinished_from(start) })
 }
 
 // Opens a survey, as a step that Back undoes.
@@ -112,12 +115,12 @@ pub fn open(to: Place) {
 }
 
 fn show(to: Place) {
-  claim never uses saves.save
+  claim never uses texts.save
 
-  saves.bookmark(to)
+  bookmarks.note_opened(to)
   if to == @place { return catch_up() }
   @place = to
-  @record = saves.read_record(to)
+  @record = records.read_record(to)
   @picked = none
   @is_pencilling = false
   @history.clear()
@@ -125,7 +128,7 @@ fn show(to: Place) {
 }
 
 fn catch_up() {
-  latest = saves.read_record(@place)
+  latest = records.read_record(@place)
   if not latest.has_work_of(@record) or latest.is_finished != @record.is_finished {
     @history.clear()
     if not @is_interrupted { @aside = none }
@@ -202,7 +205,7 @@ pub fn ask_dipper() {
   if not is_ready() { return }
   if @aside is some(:hint(shown)) { return write(shown.entry()) }
   found = find_hint(@puzzle, @book) else return
-  if not saves.count_hint(@place) { return catch_up() }
+  if not records.count_hint(@place) { return catch_up() }
   select(found.spot())
   @aside = :hint(found)
 }
@@ -232,8 +235,8 @@ fn take_step(changed: Entries) {
 
 fn keep(changed: Entries) {
   finishes = is_finished(Notebook(@puzzle.survey, changed))
-  is_kept = saves.write(@place, @record, changed, finishes)
-  @record = saves.read_record(@place)
+  is_kept = records.write(@place, @record, changed, finishes)
+  @record = records.read_record(@place)
   if finishes or not is_kept { @history.clear() }
   @aside = if is_kept { none } else { :move_dropped }
 }

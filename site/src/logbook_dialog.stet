@@ -4,7 +4,7 @@ import ./game
 import ./rules/logbook { Logbook }
 import ./rules/place { Number, Place, read_number }
 import ./rules/reach { Reach }
-import ./saves
+import ./saves/records
 import ./wording { describe_line }
 
 pub view LogbookDialog(reach: Reach, edit logbook: Logbook, on.open: Number, on.close) {
@@ -26,7 +26,7 @@ pub view LogbookDialog(reach: Reach, edit logbook: Logbook, on.open: Number, on.
     if not game.is_ready() { return }
     @not_removed = none
     place = Place { reach, number }
-    asked_about = saves.read_record(place)
+    asked_about = records.read_record(place)
     is_sure = await dialog.confirm(
       "Remove no. {number} from the logbook?",
       detail: "All that you’ve written in it will be rubbed out for good.",
@@ -36,8 +36,8 @@ pub view LogbookDialog(reach: Reach, edit logbook: Logbook, on.open: Number, on.
 
     // Back may have brought the page out of the browser's cache with the question still open.
     if is_sure and game.is_ready() {
-      saves.remove(place, asked_about)
-      @logbook = saves.read_logbook(reach)
+      records.remove(place, asked_about)
+      @logbook = records.read_logbook(reach)
       if @logbook.standing(number) != :untouched { @not_removed = number }
     }
 

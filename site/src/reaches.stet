@@ -7,7 +7,8 @@ import ./logbook_dialog { LogbookDialog }
 import ./rules/logbook { Logbook }
 import ./rules/place { Place }
 import ./rules/reach { Reach }
-import ./saves
+import ./saves/news
+import ./saves/records
 
 table blurb(reach: Reach) -> Str {
   :spring => "A trickle to learn in."
@@ -23,11 +24,11 @@ pub view ReachDialog(on.close) {
   var reading: Reach? = none
 
   task read_logbooks {
-    restart on saves.news, game.record
+    restart on news.count, game.record
 
     // This reads every record, so a burst of news is let pass first.
     if not @logbooks.is_empty() { await sleep(50ms) }
-    @logbooks = Reach.all.map(reach => saves.read_logbook(reach))
+    @logbooks = Reach.all.map(reach => records.read_logbook(reach))
   }
 
   <dialog.Dialog class="reaches" aria-label="Choose a reach" on.close={on.close()}>
