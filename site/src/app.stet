@@ -12,6 +12,7 @@ import ./game
 import ./help { HelpDialog }
 import ./keyboard
 import ./reaches { ReachDialog }
+import ./saves/readiness
 import ./saves/records
 import ./saves/texts
 
@@ -22,8 +23,8 @@ claim before game.start_over(_) { dialog.confirm returned true }
 claim before records.remove(_, _) { dialog.confirm returned true }
 
 // The finale's buttons can only act through the two functions that refuse a second click.
-claim never uses game.travel except [finale.move_on, reaches.choose]
-claim never uses game.open except [game.travel, reaches.open_from_logbook]
+claim never uses game.go_on_in except [finale.move_on, reaches.choose]
+claim never uses game.open except [game.go_on_in, reaches.open_from_logbook]
 claim never uses crossing.set_out except [finale.watch, crossing.celebrate]
 
 // Only a move, a hint or a removal saves a record, or else the mending of a finished survey's mark.
@@ -34,14 +35,14 @@ claim never uses records.count_hint except [game.ask_dipper]
 
 // Some saved work comes back a moment after the page opens. Until it has, a record may be out of
 // date, so none is saved, the player is asked nothing about one, and none decides where to go.
-claim before texts.save(_, _) { game.is_ready returned true }
-claim before dialog.confirm { game.is_ready returned true }
-claim before game.travel(_) { game.is_ready returned true }
+claim before texts.save(_, _) { readiness.is_ready returned true }
+claim before dialog.confirm { readiness.is_ready returned true }
+claim before game.go_on_in(_) { readiness.is_ready returned true }
 
 view Page() {
   <main
     class="light"
-    aria-busy={not game.is_ready()}
+    aria-busy={not readiness.is_ready()}
     class.finished={game.is_done}
     on.keydown={keyboard.press(event)}
     on.mount={clicks.guard_the_page()}
@@ -103,7 +104,7 @@ view Header() {
 action ask_to_start_over() {
   skip if running
 
-  if not game.is_ready() { return }
+  if not readiness.is_ready() { return }
   asked_about = copy game.book
   is_sure = await dialog.confirm(
     "Start this survey over?",

@@ -45,9 +45,7 @@ fn press(event: PointerEvent, choice: Choice) {
 fn move_on(event: PointerEvent, reach: Reach) {
   proved require event.click_count < 2
 
-  if not game.is_ready() { return }
-  game.travel(reach)
-  focus_selection()
+  if game.travel(reach) { focus_selection() }
 }
 
 fn watch(event: PointerEvent) {

@@ -12,6 +12,7 @@ import ./rules/river { Measure, Pair }
 import ./rules/setter { set_puzzle }
 import ./saves/bookmarks
 import ./saves/news
+import ./saves/readiness
 import ./saves/records
 import ./saves/texts
 
@@ -22,12 +23,6 @@ pub live address: Href = "?reach={@reach.name}&survey={@number}"
 
 // The survey's record, as this tab last saw it.
 pub var record = records.read_record(@place)
-
-var has_all_saves = false
-
-// Whether this tab has caught up with all that was saved before it opened. Until then, a press that
-// depends on a record does nothing.
-pub fn is_ready() -> Bool { @has_all_saves }
 
 pub live reach = @place.reach
 pub live number = @place.number
@@ -66,12 +61,18 @@ var history = undo.History<Entries>.new()
 pub live can_undo = @history.can_undo()
 pub live can_redo = @history.can_redo()
 
+task follow_news {
+  restart on news.count
+
+  catch_up()
+}
+
 // A logbook goes by a survey's mark, which a damaged save may lack.
 task mark_finished {
   run while @is_done and not @record.is_finished
-  restart on @place, @record, @has_all_saves
+  restart on @place, @record, readiness.is_ready()
 
-  if not is_ready() { return }
+  if not readiness.is_ready() { return }
   _ = records.write(@place, @record, @record.entries, true)
   catch_up()
 }
@@ -94,15 +95,15 @@ task follow_address {
   }
 }
 
-task follow_other_tabs {
-  restart on news.count, texts.is_loaded
-
-  catch_up()
-  @has_all_saves = texts.is_loaded
+// Returns false if it's too early to tell which of the reach's surveys to go to.
+pub fn travel(to: Reach) -> Bool {
+  if not readiness.is_ready() { return false }
+  go_on_in(to)
+  true
 }
 
 // Goes to the survey that was last opened in a reach, or on from there if that's finished.
-pub fn travel(to: Reach) {
+fn go_on_in(to: Reach) {
   start = if to == @reach { @number } else { bookmarks.last_opened_in(to) }
   open(Place { reach: to, number: records.read_logbook(to).unfinished_from(start) })
 }
@@ -152,19 +153,19 @@ pub fn can_write(entry: Entry) -> Bool { accepts(@book.survey, @selected, entry)
 pub fn write(entry: Entry) {
   var changed = copy @book
   changed.write(@selected, entry)
-  take_step(changed.entries)
+  take_step(:to(changed.entries))
 }
 
 pub fn pencil(pair: Pair) {
   var changed = copy @book
   changed.toggle_pencil(@selected, pair)
-  take_step(changed.entries)
+  take_step(:to(changed.entries))
 }
 
 pub fn ink_marks() {
   var changed = copy @book
   changed.ink_marks()
-  take_step(changed.entries)
+  take_step(:to(changed.entries))
 }
 
 pub fn choose(pair: Pair) {
@@ -202,7 +203,7 @@ pub fn type_backspace() {
 
 // Asking once explains a step, and asking again takes it.
 pub fn ask_dipper() {
-  if not is_ready() { return }
+  if not readiness.is_ready() { return }
   if @aside is some(:hint(shown)) { return write(shown.entry()) }
   found = find_hint(@puzzle, @book) else return
   if not records.count_hint(@place) { return catch_up() }
@@ -212,25 +213,29 @@ pub fn ask_dipper() {
 
 // Another tab may have written more since the player was asked.
 pub fn start_over(asked_about: Notebook) {
-  if @book == asked_about { take_step(Map()) } else { @aside = :move_dropped }
+  if @book == asked_about { take_step(:to(Map())) } else { @aside = :move_dropped }
 }
 
-pub fn step_back() {
+pub fn step_back() { take_step(:back) }
+
+pub fn step_forward() { take_step(:forward) }
+
+type Step = to(Entries) | back | forward
+
+// Every move comes through here.
+fn take_step(step: Step) {
+  if not readiness.is_ready() { return }
   var restored = copy @book.entries
-  if is_ready() and @history.undo(edit restored) { keep(restored) }
-}
-
-pub fn step_forward() {
-  var restored = copy @book.entries
-  if is_ready() and @history.redo(edit restored) { keep(restored) }
-}
-
-fn take_step(changed: Entries) {
-  if not is_ready() { return }
-  @aside = none
-  if @is_done or changed == @book.entries { return }
-  @history.record(@book.entries)
-  keep(changed)
+  match step {
+    :back => if @history.undo(edit restored) { keep(restored) }
+    :forward => if @history.redo(edit restored) { keep(restored) }
+    :to(changed) => {
+      @aside = none
+      if @is_done or changed == @book.entries { return }
+      @history.record(@book.entries)
+      keep(changed)
+    }
+  }
 }
 
 fn keep(changed: Entries) {

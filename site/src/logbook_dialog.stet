@@ -4,6 +4,7 @@ import ./game
 import ./rules/logbook { Logbook }
 import ./rules/place { Number, Place, read_number }
 import ./rules/reach { Reach }
+import ./saves/readiness
 import ./saves/records
 import ./wording { describe_line }
 
@@ -23,7 +24,7 @@ pub view LogbookDialog(reach: Reach, edit logbook: Logbook, on.open: Number, on.
   action ask_to_remove(number: Number) {
     skip if running
 
-    if not game.is_ready() { return }
+    if not readiness.is_ready() { return }
     @not_removed = none
     place = Place { reach, number }
     asked_about = records.read_record(place)
@@ -35,7 +36,7 @@ pub view LogbookDialog(reach: Reach, edit logbook: Logbook, on.open: Number, on.
     )
 
     // Back may have brought the page out of the browser's cache with the question still open.
-    if is_sure and game.is_ready() {
+    if is_sure and readiness.is_ready() {
       records.remove(place, asked_about)
       @logbook = records.read_logbook(reach)
       if @logbook.standing(number) != :untouched { @not_removed = number }

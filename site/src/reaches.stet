@@ -45,11 +45,7 @@ pub view ReachDialog(on.close) {
             class="plain"
             aria-current={reach == game.reach}
             autofocus={reach == game.reach}
-            on.click={
-              if not game.is_ready() { return }
-              choose(reach)
-              on.close()
-            }
+            on.click={if choose(reach) { on.close() }}
           >
             <strong>{reach.title}</strong>
             <small>"{reach.rows} rows of {reach.columns}, factors to {reach.limit}"</small>
@@ -105,6 +101,6 @@ view CopyLink() {
 }
 
 // These have names so that app.stet can list them among the ways to travel.
-fn choose(reach: Reach) { game.travel(reach) }
+fn choose(reach: Reach) -> Bool { game.travel(reach) }
 
 fn open_from_logbook(place: Place) { game.open(place) }

@@ -11,25 +11,10 @@ data Spilled is Json { text: Text, over: Text? }
 // as the tab does, and the player is told.
 live overflow = storage.records<Spilled>("overflow", on.outside_change: news.announce())
 
-// It's read a moment after the page opens, and only once :unsent has put back what a crash took.
-// So this stands for both. Stet doesn't promise that order, so test/early_presses.py checks it.
-pub var is_loaded = false
+pub live is_reading_overflow = @overflow.is_loading
 
-task hear_overflow {
-  run while not @overflow.is_loading
-
-  loop {
-    @is_loaded = true
-    news.announce()
-
-    // It's read again when Back brings the page out of the browser's cache. That has begun by
-    // the next frame, and a later call to the disk waits its turn.
-    await Window.wait_for(["pageshow"])
-    @is_loaded = false
-    _ = await Window.next_frame()
-    _ = await Storage.get_file("overflow")
-  }
-}
+// A call to the disk waits its turn, so this ends after any reading that has begun.
+pub fn wait_for_disk() { _ = await Storage.get_file("overflow") }
 
 // A key may come twice.
 pub fn keys() -> List<Text> { Storage.keys(:unsent) + @overflow.all.keys() }
