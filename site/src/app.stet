@@ -2,6 +2,7 @@
 import icons { Icon }
 import widgets/dialog
 import ./board { Board }
+import ./catching_up
 import ./clicks
 import ./crossing
 import ./cutaway { Cutaway }
@@ -10,34 +11,38 @@ import ./drawing/lettering { Lettering, Unheeded }
 import ./finale { Finale }
 import ./game
 import ./help { HelpDialog }
+import ./hints
 import ./keyboard
+import ./moves
 import ./reaches { ReachDialog }
 import ./saves/readiness
 import ./saves/records
 import ./saves/texts
+import ./travel
 
 with Lettering = Unheeded {}
 
 // Undo's history isn't saved, so a notebook is only wiped once the player has said yes.
-claim before game.start_over(_) { dialog.confirm returned true }
+claim before moves.start_over(_) { dialog.confirm returned true }
 claim before records.remove(_, _) { dialog.confirm returned true }
 
 // The finale's buttons can only act through the two functions that refuse a second click.
-claim never uses game.go_on_in except [finale.move_on, reaches.choose]
-claim never uses game.open except [game.go_on_in, reaches.open_from_logbook]
+claim never uses travel.go_on_in except [finale.move_on, reaches.choose]
+claim never uses travel.open except [travel.go_on_in, reaches.open_from_logbook]
+claim never uses game.turn_to except [travel.show]
 claim never uses crossing.set_out except [finale.watch, crossing.celebrate]
 
 // Only a move, a hint or a removal saves a record, or else the mending of a finished survey's mark.
 // So opening a survey can't disturb another.
 claim never uses texts.save except [records.write, records.count_hint, records.remove]
-claim never uses records.write except [game.keep, game.mark_finished]
-claim never uses records.count_hint except [game.ask_dipper]
+claim never uses records.write except [moves.keep, catching_up.mark_finished]
+claim never uses records.count_hint except [hints.ask_dipper]
 
 // Some saved work comes back a moment after the page opens. Until it has, a record may be out of
 // date, so none is saved, the player is asked nothing about one, and none decides where to go.
 claim before texts.save(_, _) { readiness.is_ready returned true }
 claim before dialog.confirm { readiness.is_ready returned true }
-claim before game.go_on_in(_) { readiness.is_ready returned true }
+claim before travel.go_on_in(_) { readiness.is_ready returned true }
 
 view Page() {
   <main
@@ -113,5 +118,5 @@ action ask_to_start_over() {
     is_destructive: true,
   )
 
-  if is_sure { game.start_over(asked_about) }
+  if is_sure { moves.start_over(asked_about) }
 }

@@ -4,7 +4,9 @@ import ./advice
 import ./clicks
 import ./explaining { explain }
 import ./game
+import ./hints
 import ./keyboard { focus_selection }
+import ./moves
 import ./pair_table { PairTable }
 import ./wording { broken_link, cell_name }
 
@@ -42,7 +44,7 @@ pub view Desk() {
 
 // The button goes once it's pressed, so the focus goes back to the board, or on to the finale.
 fn ink_them_in() {
-  game.ink_marks()
+  moves.ink_marks()
   if not game.is_done { focus_selection() }
 }
 
@@ -66,23 +68,23 @@ view Tools() {
       class="ghost"
       disabled={game.book.entry(game.selected) == :blank}
       data-clicks={clicks.Kind.entry.name}
-      on.click={game.write(:blank)}
+      on.click={moves.write(:blank)}
     >
       <Icon name={icons.eraser}/>"Erase"
     </button>
     <button
       class="ghost"
-      disabled={not game.can_undo}
+      disabled={not moves.can_undo}
       data-clicks={clicks.Kind.history.name}
-      on.click={game.step_back()}
+      on.click={moves.step_back()}
     >
       <Icon name={icons.undo_2}/>"Undo"
     </button>
     <button
       class="ghost"
-      disabled={not game.can_redo}
+      disabled={not moves.can_redo}
       data-clicks={clicks.Kind.history.name}
-      on.click={game.step_forward()}
+      on.click={moves.step_forward()}
     >
       <Icon name={icons.redo_2}/>"Redo"
     </button>
@@ -90,7 +92,7 @@ view Tools() {
       class="hint"
       class.primary={game.aside is some(:hint(_))}
       data-clicks={clicks.Kind.hint.name}
-      on.click={game.ask_dipper()}
+      on.click={hints.ask_dipper()}
     >
       <Icon name={icons.bird}/>
       {@hint_label}

@@ -4,6 +4,7 @@ import ./crossing
 import ./game
 import ./keyboard { focus_selection }
 import ./rules/reach { Reach }
+import ./travel
 import ./wording { aid, broken_link }
 
 pub view Finale() {
@@ -45,7 +46,7 @@ fn press(event: PointerEvent, choice: Choice) {
 fn move_on(event: PointerEvent, reach: Reach) {
   proved require event.click_count < 2
 
-  if game.travel(reach) { focus_selection() }
+  if travel.to_reach(reach) { focus_selection() }
 }
 
 fn watch(event: PointerEvent) {

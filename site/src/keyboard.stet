@@ -1,8 +1,11 @@
 // Playing by the keyboard.
 import widgets/shortcuts { Command }
 import ./game
+import ./hints
+import ./moves
 import ./rules/grid { Spot }
 import ./rules/river { Measure }
+import ./typing
 import ./wording { cell_name }
 
 pub type Order = move(down: Int, right: Int) | swap_pen | erase | undo | redo | hint
@@ -26,7 +29,7 @@ const unlisted: List<Command<Order>> = [
 var listener = shortcuts.Listener()
 
 pub fn press(event: KeyEvent) {
-  if digit_of(event) is some(digit) { return game.type_digit(digit) }
+  if digit_of(event) is some(digit) { return typing.type_digit(digit) }
   order = order_of(event) else return
   if event.repeat and not repeats_while_held(order) { return }
   match order {
@@ -35,13 +38,13 @@ pub fn press(event: KeyEvent) {
       focus_selection()
     }
     :swap_pen => game.set_pencilling(not game.is_pencilling)
-    :erase => game.type_backspace()
+    :erase => typing.type_backspace()
     :hint => {
-      game.ask_dipper()
+      hints.ask_dipper()
       focus_selection()
     }
-    :undo => game.step_back()
-    :redo => game.step_forward()
+    :undo => moves.step_back()
+    :redo => moves.step_forward()
   }
 }
 

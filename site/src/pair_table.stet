@@ -1,6 +1,7 @@
 // A times table to pick a pair from, with depths down the side and speeds along the top.
 import ./clicks
 import ./game
+import ./moves
 import ./rules/river { Pair }
 
 pub view PairTable() {
@@ -22,7 +23,7 @@ pub view PairTable() {
           aria-label="Only the depth, {depth}"
           disabled={game.is_pencilling or not game.can_write(:depth(depth))}
           data-clicks={clicks.Kind.entry.name}
-          on.click={game.write(:depth(depth))}
+          on.click={moves.write(:depth(depth))}
         >
           {depth}
         </button>
@@ -44,8 +45,8 @@ view PairButton(pair: Pair) {
     aria-pressed={@is_inked or @is_pencilled}
     disabled={not game.can_write(:ink(pair))}
     data-clicks={clicks.Kind.entry.name}
-    on.click={game.choose(pair)}
-    on.contextmenu.prevent={game.pencil(pair)}
+    on.click={moves.choose(pair)}
+    on.contextmenu.prevent={moves.pencil(pair)}
   >
     {pair.carried()}
   </button>

@@ -2,6 +2,7 @@
 import browser
 import icons { Icon }
 import widgets/dialog
+import ./address
 import ./game
 import ./logbook_dialog { LogbookDialog }
 import ./rules/logbook { Logbook }
@@ -9,6 +10,7 @@ import ./rules/place { Place }
 import ./rules/reach { Reach }
 import ./saves/news
 import ./saves/records
+import ./travel
 
 table blurb(reach: Reach) -> Str {
   :spring => "A trickle to learn in."
@@ -88,7 +90,8 @@ view CopyLink() {
     skip if running
 
     @outcome = ""
-    is_copied = await Clipboard.write("{window.origin}{window.location.pathname}{game.address}")
+    is_copied =
+      await Clipboard.write("{window.origin}{window.location.pathname}{address.of(game.place)}")
     @outcome = if is_copied {
       "Link copied."
     } else {
@@ -101,6 +104,6 @@ view CopyLink() {
 }
 
 // These have names so that app.stet can list them among the ways to travel.
-fn choose(reach: Reach) -> Bool { game.travel(reach) }
+fn choose(reach: Reach) -> Bool { travel.to_reach(reach) }
 
-fn open_from_logbook(place: Place) { game.open(place) }
+fn open_from_logbook(place: Place) { travel.open(place) }
