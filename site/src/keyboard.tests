@@ -131,3 +131,14 @@ test "no key that drops half a pencil mark changes what's written, unless it's U
     expect not said(tab).starts_with("Pencilling")
   }
 }
+
+test "keys that are pressed over the rules don't reach the survey" {
+  tab = open_tab("/")
+  tab.click("How to play")
+  expect tab.is_visible("Finish the dipper’s survey")
+  press_keys(tab, "3 3")
+  tab.click("Wade in")
+  expect cell(tab, "B2") == "carries 9"
+  press_keys(tab, "3 3")
+  expect cell(tab, "B2") == "depth 3, speed 3, carries 9"
+}

@@ -1,8 +1,6 @@
 // The address, and the browser's Back and Forward.
 import test_tabs { css, open_blank_tab, open_tab, wait }
-import ./playing {
-  cell, finish, first_work, gauges, go_to, miss_the_work_of, pick, said, select, title,
-}
+import ./playing { cell, finish, gauges, go_to, pick, said, select, title }
 
 with test_tabs
 
@@ -69,21 +67,6 @@ test "a reach is returned to at the survey that any tab last opened there" {
   expect tab.address() == twelfth
 }
 
-test "going Back withdraws the question about starting over" {
-  set_time_limit(120s)
-  tab = open_tab("/")
-  pick(tab, "A1", 3, 4)
-  go_to(tab, "beck")
-  pick(tab, "A2", 3, 2)
-  tab.click("Start over")
-  expect tab.is_visible("Rub it all out")
-  tab.back()
-  expect not tab.is_visible("Rub it all out")
-  expect cell(tab, "A1") == "depth 3, speed 4, carries 12"
-  tab.forward()
-  expect cell(tab, "A2") == "depth 3, speed 2, carries 6"
-}
-
 test "a crossing doesn't carry on from one finished survey into another" {
   set_time_limit(120s)
   tab = open_blank_tab()
@@ -101,31 +84,6 @@ test "a crossing doesn't carry on from one finished survey into another" {
   wait(1s)
   expect title(tab) == "The Spring, no. 1"
   expect tab.has_text(css("figcaption"), if is_still { "Row B" } else { "Row A" })
-}
-
-test "each tab stays on its own survey, and neither's move disturbs the other" {
-  set_time_limit(120s)
-  first = open_tab("/")
-  is_told = each(false, true)
-  second = open_tab("/?reach=spring&survey=7", browser: if is_told { "tab" } else { "other" })
-  expect title(first) == "The Spring, no. 1"
-  first.reload()
-  expect title(first) == "The Spring, no. 1"
-
-  pick(first, "A1", 3, 4)
-  miss_the_work_of(first, second)
-  pick(second, "A2", 3, 4)
-  seventh = "survey/spring/7/work"
-  first.store(:unsent, seventh, second.stored(:unsent, seventh))
-  for tab in [first, second] {
-    expect said(tab).starts_with("Depth 3 × speed 4") and tab.is_enabled("Undo")
-    expect tab.stored(:unsent, first_work) is not none and tab.stored(:unsent, seventh) is not none
-  }
-
-  first.click("Undo")
-  expect cell(first, "A1") == "carries 12"
-  first.visit("/?reach=spring&survey=7")
-  expect cell(first, "A2") == "depth 3, speed 4, carries 12"
 }
 
 test "Copy link gives the address, which carries no work, and says so" {

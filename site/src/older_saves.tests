@@ -1,11 +1,54 @@
 // Saves from the editions before the logbook.
-import test_tabs { TabStorageArea, open_tab }
+import test_tabs { TabStorageArea, css, open_blank_tab, open_tab }
 import ./playing {
   aid, badges, cell, dropped, finish, go_to, ink, load_save, logbook_lines, open_line, open_number,
-  said, title,
+  pick, said, select, title,
 }
 
 with test_tabs
+
+const first_edition_save =
+  `{"reach":"gorge","reaches":[["spring",{"number":3,"entries":[],"is_finished":false}],`
+    + `["gorge",{"number":1,"is_finished":false,"entries":[`
+    + `[{"row":1,"column":4},{"ink":{"depth":5,"speed":5}}],[{"row":2,"column":2},{"depth":6}],`
+    + `[{"row":4,"column":5},{"pencil":[{"depth":6,"speed":7},{"depth":7,"speed":6}]}]]}]]}`
+
+test "a save from the first edition opens with all its work" {
+  set_time_limit(120s)
+  tab = open_blank_tab()
+  tab.store(:local, "journal", first_edition_save)
+  tab.visit("/")
+  expect cell(tab, "B5") == "depth 5, speed 5, carries 25"
+  expect cell(tab, "C3") == "depth 6"
+  expect cell(tab, "E6") == "carries 42, maybe 6×7 or 7×6"
+  tab.click("The Gorge, no. 1")
+  expect tab.texts(css(".badge")) == ["2 finished"]
+}
+
+test "new work is added to a first-edition save, and what's erased from one stays erased" {
+  set_time_limit(120s)
+  tab = open_blank_tab()
+  tab.store(:local, "journal", first_edition_save)
+  tab.visit("/")
+  pick(tab, "C3", 6, 4)
+  select(tab, "B5")
+  tab.click("Erase")
+  tab.reload()
+  expect cell(tab, "B5") == "carries 25"
+  expect cell(tab, "C3") == "depth 6, speed 4, carries 24"
+  expect cell(tab, "E6") == "carries 42, maybe 6×7 or 7×6"
+  go_to(tab, "spring")
+  expect tab.is_visible("The Spring, no. 3")
+}
+
+test "a hint is dropped when a first-edition tab that's still open changes the survey" {
+  set_time_limit(120s)
+  tab = open_tab("/")
+  tab.click("Hint")
+  written = `[{"row":0,"column":1},{"depth":2}]`
+  tab.store(:local, "journal", `{"reaches":[["spring",{"entries":[` + written + "]}]]}")
+  expect cell(tab, "A2") == "depth 2, carries 2" and tab.is_visible("Hint")
+}
 
 fn spring_save(progress: Str) -> Text {
   `{"reach":"spring","reaches":[["spring",` + progress + "]]}"
@@ -89,4 +132,44 @@ test "a tab that has missed an older edition's work drops its move, and hides no
   )
   ink(tab, "A3 3×4")
   expect said(tab) == dropped and cell(tab, "A2") == "depth 2, speed 2, carries 4"
+}
+
+fn save_with_spring(number: Str, is_finished: Bool) -> Text {
+  `{"reach":"spring","reaches":[["spring",{"number":`
+    + number
+    + `,"is_finished":`
+    + "{is_finished}"
+    + `,"entries":[[{"row":0,"column":0},{"ink":{"depth":3,"speed":4}}]]}],`
+    + `["beck",{"number":1,"entries":[[{"row":0,"column":1},{"ink":{"depth":3,"speed":2}}]]}]]}`
+}
+
+test "a reach whose number is out of range was never played, and the others keep their work" {
+  set_time_limit(120s)
+  tab = open_tab("/")
+  number =
+    each("-9223372036854775808", "0", "1000000001", "9223372036854775807", "9223372036854775808")
+  for is_finished in [false, true] {
+    load_save(tab, save_with_spring(number, is_finished))
+    expect badges(tab) == []
+    expect tab.is_visible("The Spring, no. 1") and cell(tab, "A1") == "carries 12"
+    pick(tab, "A2", 2, 1)
+    tab.reload()
+    expect cell(tab, "A2") == "depth 2, speed 1, carries 2"
+    go_to(tab, "beck")
+    expect cell(tab, "A2") == "depth 3, speed 2, carries 6"
+  }
+}
+
+test "the last number can be played, and the count stays after it" {
+  set_time_limit(120s)
+  tab = open_tab("/")
+  load_save(tab, save_with_spring("999999999", true))
+  go_to(tab, "beck")
+  go_to(tab, "spring")
+  expect tab.is_visible("The Spring, no. 1000000000") and badges(tab) == ["999999999 finished"]
+  while not tab.is_visible("The Spring is surveyed") { tab.press("h") }
+  expect badges(tab) == ["1000000000 finished"]
+  tab.click("Another survey here")
+  expect tab.is_visible("The Spring, no. 1") and badges(tab) == ["1000000000 finished"]
+  expect tab.is_visible("The Spring is surveyed")
 }

@@ -1,8 +1,76 @@
-// Saves that no play could have written.
+// Keeping work between visits, and what follows a crash, full storage or a damaged save.
 import test_tabs { css, open_tab }
-import ./playing { badges, cell, first_work, go_to, load_save, logbook_lines, pick }
+import ./playing { badges, cell, first_work, gauges, go_to, load_save, logbook_lines, pick }
 
 with test_tabs
+
+test "work is kept through a reload, and through a trip to another reach" {
+  set_time_limit(120s)
+  tab = open_tab("/")
+  pick(tab, "A1", 3, 4)
+  go_to(tab, "ford")
+  expect tab.is_disabled("Undo")
+  tab.reload()
+  expect tab.is_visible("Mossy Ford, no. 1")
+  expect tab.count(css("#cells button")) == 20 and gauges(tab).size == 5
+  go_to(tab, "spring")
+  expect cell(tab, "A1") == "depth 3, speed 4, carries 12"
+}
+
+// A test can't kill the browser, so this takes away what that can: the last minute of plain saves.
+test "work outlasts a crash" {
+  set_time_limit(120s)
+  tab = open_tab("/")
+  pick(tab, "A1", 3, 4)
+  for name in tab.stored_keys(:local) { tab.store(:local, name, none, is_heard: false) }
+  tab.reload()
+  expect cell(tab, "A1") == "depth 3, speed 4, carries 12"
+}
+
+test "the game goes on when nothing can be saved" {
+  set_time_limit(120s)
+  tab = open_tab("/")
+  tab.set_storage_full(true)
+  pick(tab, "A1", 3, 4)
+  pick(tab, "A2", 2, 1)
+  expect cell(tab, "A1") == "depth 3, speed 4, carries 12"
+  expect cell(tab, "A2") == "depth 2, speed 1, carries 2"
+  expect tab.is_visible("Your changes couldn't be saved on this device.")
+  go_to(tab, "beck")
+  go_to(tab, "spring")
+  expect cell(tab, "A1") == "depth 3, speed 4, carries 12"
+
+  tab.set_storage_full(false)
+  pick(tab, "B2", 3, 3)
+  tab.reload()
+  expect cell(tab, "A1") == "depth 3, speed 4, carries 12"
+}
+
+test "a damaged save gives a fresh start" {
+  set_time_limit(120s)
+  tab = open_tab("/")
+  pick(tab, "A1", 3, 4)
+  tab.store(:unsent, first_work, "soggy")
+  tab.store(:unsent, "journal", "soggy")
+  tab.store(:local, "bookmarks", "soggy")
+  tab.reload()
+  expect cell(tab, "A1") == "carries 12"
+}
+
+test "a damaged record costs only its own survey" {
+  set_time_limit(120s)
+  tab = open_tab("/?reach=spring&survey=7")
+  pick(tab, "A2", 3, 4)
+  for damaged in ["", `{"entries":[[{"row":0,`, "null", `{"is_finished":true}`] {
+    tab.store(:unsent, first_work, damaged)
+    tab.store(:unsent, "survey/spring/0/work", damaged)
+    tab.visit("/?reach=spring&survey=1")
+    expect logbook_lines(tab) == ["No. 7: in progress"] and cell(tab, "A1") == "carries 12"
+  }
+
+  pick(tab, "A1", 3, 4)
+  expect logbook_lines(tab) == ["No. 1: in progress", "No. 7: in progress"]
+}
 
 // The first survey's answer, saved as unfinished.
 const unmarked = `{"entries":[[{"row":0,"column":0},{"ink":{"depth":3,"speed":4}}],`
@@ -53,59 +121,4 @@ test "however an unmarked survey comes on show and is left, it counts once" {
     expect (way_out, tab.texts(css("#reach"))) == (way_out, ["The Spring, no. 2"])
     expect badges(tab) == ["1 finished"]
   }
-}
-
-fn save_with_spring(number: Str, is_finished: Bool) -> Text {
-  `{"reach":"spring","reaches":[["spring",{"number":`
-    + number
-    + `,"is_finished":`
-    + "{is_finished}"
-    + `,"entries":[[{"row":0,"column":0},{"ink":{"depth":3,"speed":4}}]]}],`
-    + `["beck",{"number":1,"entries":[[{"row":0,"column":1},{"ink":{"depth":3,"speed":2}}]]}]]}`
-}
-
-test "a reach whose number is out of range was never played, and the others keep their work" {
-  set_time_limit(120s)
-  tab = open_tab("/")
-  number =
-    each("-9223372036854775808", "0", "1000000001", "9223372036854775807", "9223372036854775808")
-  for is_finished in [false, true] {
-    load_save(tab, save_with_spring(number, is_finished))
-    expect badges(tab) == []
-    expect tab.is_visible("The Spring, no. 1") and cell(tab, "A1") == "carries 12"
-    pick(tab, "A2", 2, 1)
-    tab.reload()
-    expect cell(tab, "A2") == "depth 2, speed 1, carries 2"
-    go_to(tab, "beck")
-    expect cell(tab, "A2") == "depth 3, speed 2, carries 6"
-  }
-}
-
-test "the last number can be played, and the count stays after it" {
-  set_time_limit(120s)
-  tab = open_tab("/")
-  load_save(tab, save_with_spring("999999999", true))
-  go_to(tab, "beck")
-  go_to(tab, "spring")
-  expect tab.is_visible("The Spring, no. 1000000000") and badges(tab) == ["999999999 finished"]
-  while not tab.is_visible("The Spring is surveyed") { tab.press("h") }
-  expect badges(tab) == ["1000000000 finished"]
-  tab.click("Another survey here")
-  expect tab.is_visible("The Spring, no. 1") and badges(tab) == ["1000000000 finished"]
-  expect tab.is_visible("The Spring is surveyed")
-}
-
-test "a damaged record costs only its own survey" {
-  set_time_limit(120s)
-  tab = open_tab("/?reach=spring&survey=7")
-  pick(tab, "A2", 3, 4)
-  for damaged in ["", `{"entries":[[{"row":0,`, "null", `{"is_finished":true}`] {
-    tab.store(:unsent, first_work, damaged)
-    tab.store(:unsent, "survey/spring/0/work", damaged)
-    tab.visit("/?reach=spring&survey=1")
-    expect logbook_lines(tab) == ["No. 7: in progress"] and cell(tab, "A1") == "carries 12"
-  }
-
-  pick(tab, "A1", 3, 4)
-  expect logbook_lines(tab) == ["No. 1: in progress", "No. 7: in progress"]
 }

@@ -1,11 +1,111 @@
-// What happens after a tab finds that it has missed another's work.
+// Two tabs at once, and what happens after one finds that it has missed the other's work.
 import test_tabs { BrowserTab, css, open_tab }
 import ./playing {
-  cell, dropped, first_work, go_to, load_save, miss_the_work_of, pair_button, pick, press_keys,
-  said, select, title,
+  cell, dropped, finish, first_work, go_to, load_save, miss_the_work_of, pair_button, pick,
+  press_keys, said, select, title,
 }
 
 with test_tabs
+
+test "two tabs share one notebook, and neither can undo the other's work" {
+  set_time_limit(120s)
+  first = open_tab("/")
+  second = open_tab("/")
+  pick(first, "A1", 3, 4)
+  pick(second, "A2", 2, 1)
+  expect cell(second, "A1") == "depth 3, speed 4, carries 12"
+  expect cell(first, "A2") == "depth 2, speed 1, carries 2"
+  expect first.is_disabled("Undo")
+
+  go_to(first, "gorge")
+  select(first, "G6")
+  go_to(second, "beck")
+  expect title(first) == "The Gorge, no. 1" and first.texts(css(".advice h2")) == ["G6"]
+}
+
+test "each tab stays on its own survey, and neither's move disturbs the other" {
+  set_time_limit(120s)
+  first = open_tab("/")
+  is_told = each(false, true)
+  second = open_tab("/?reach=spring&survey=7", browser: if is_told { "tab" } else { "other" })
+  expect title(first) == "The Spring, no. 1"
+  first.reload()
+  expect title(first) == "The Spring, no. 1"
+
+  pick(first, "A1", 3, 4)
+  miss_the_work_of(first, second)
+  pick(second, "A2", 3, 4)
+  seventh = "survey/spring/7/work"
+  first.store(:unsent, seventh, second.stored(:unsent, seventh))
+  for tab in [first, second] {
+    expect said(tab).starts_with("Depth 3 × speed 4") and tab.is_enabled("Undo")
+    expect tab.stored(:unsent, first_work) is not none and tab.stored(:unsent, seventh) is not none
+  }
+
+  first.click("Undo")
+  expect cell(first, "A1") == "carries 12"
+  first.visit("/?reach=spring&survey=7")
+  expect cell(first, "A2") == "depth 3, speed 4, carries 12"
+}
+
+test "a pair is written in this tab's survey, though another tab has gone to another reach" {
+  set_time_limit(120s)
+  (tab, other) = (open_tab("/"), open_tab("/", browser: "other"))
+  select(tab, "A2")
+  go_to(other, "beck")
+  pick(other, "A2", 3, 2)
+  miss_the_work_of(other, tab)
+  tab.store(:local, "bookmarks", other.stored(:local, "bookmarks"), is_heard: false)
+  press_keys(tab, "2 1")
+  expect title(tab) == "The Spring, no. 1" and cell(tab, "A2") == "depth 2, speed 1, carries 2"
+  expect tab.is_enabled("Undo") and said(tab).starts_with("Depth 2 × speed 1")
+  go_to(tab, "beck")
+  expect cell(tab, "A2") == "depth 3, speed 2, carries 6"
+}
+
+test "a tab that's behind doesn't wipe the cells that another has filled" {
+  set_time_limit(120s)
+  (behind, ahead) = (open_tab("/"), open_tab("/", browser: "ahead"))
+  select(behind, "A2")
+  pick(ahead, "A1", 3, 4)
+  miss_the_work_of(ahead, behind)
+  behind.press("2")
+  expect cell(behind, "A2") == "carries 2" and behind.is_disabled("Undo")
+
+  // That key only brought it up to date.
+  select(behind, "A2")
+  behind.press("2")
+  behind.reload()
+  expect cell(behind, "A1") == "depth 3, speed 4, carries 12"
+  expect cell(behind, "A2") == "depth 2, carries 2"
+}
+
+test "the rest of a pair whose first digit was dropped doesn't spoil another tab's entry" {
+  set_time_limit(120s)
+  (behind, ahead) = (open_tab("/"), open_tab("/", browser: "ahead"))
+  select(behind, "C2")
+  pick(ahead, "C2", 2, 2)
+  miss_the_work_of(ahead, behind)
+  press_keys(behind, "1 4")
+  expect cell(behind, "C2") == "depth 2, speed 2, carries 4"
+  expect behind.stored(:unsent, first_work) == ahead.stored(:unsent, first_work)
+  expect said(behind) == dropped
+  select(behind, "C2")
+  press_keys(behind, "1 4")
+  expect cell(behind, "C2") == "depth 1, speed 4, carries 4"
+}
+
+test "a tab that's behind can't reopen a survey that another has finished" {
+  set_time_limit(120s)
+  (behind, ahead) = (open_tab("/"), open_tab("/", browser: "ahead"))
+  select(behind, "A2")
+  finish(ahead)
+  if each(false, true) { ahead.click("Another survey here") }
+  miss_the_work_of(ahead, behind)
+  behind.press("2")
+  expect ahead.stored(:unsent, first_work) is not none
+  expect behind.stored(:unsent, first_work) == ahead.stored(:unsent, first_work)
+}
 
 type Act = keys(Text) | click(Text) | right_click(Text)
 
@@ -115,19 +215,4 @@ test "choosing a cell, or using the table or a tool, ends the message and lets d
     press_keys(tab, "1 1 3 3")
     expect (index, tab.stored(:unsent, first_work) == before) == (index, false)
   }
-}
-
-test "a pair is written in this tab's survey, though another tab has gone to another reach" {
-  set_time_limit(120s)
-  (tab, other) = (open_tab("/"), open_tab("/", browser: "other"))
-  select(tab, "A2")
-  go_to(other, "beck")
-  pick(other, "A2", 3, 2)
-  miss_the_work_of(other, tab)
-  tab.store(:local, "bookmarks", other.stored(:local, "bookmarks"), is_heard: false)
-  press_keys(tab, "2 1")
-  expect title(tab) == "The Spring, no. 1" and cell(tab, "A2") == "depth 2, speed 1, carries 2"
-  expect tab.is_enabled("Undo") and said(tab).starts_with("Depth 2 × speed 1")
-  go_to(tab, "beck")
-  expect cell(tab, "A2") == "depth 3, speed 2, carries 6"
 }
