@@ -97,8 +97,7 @@ fn finish_by_double_click(width: Int, height: Int, landing: Str) -> BrowserTab {
   tab = open_blank_tab()
   tab.resize(width, height)
   tab.set_reduced_motion(true)
-  tab.store(:local, "journal", `{"reach":"spring","reaches":[["spring",{"number":4}]]}`)
-  tab.visit("/")
+  tab.visit("/?reach=spring&survey=4")
   select(tab, "A1")
   press_keys(tab, "3 3 right 2 2 down 3 4 right 2 2 down 3 1 left 3 3 left")
   pair = tab.bounding_box(pair_button(4, 1))

@@ -1,8 +1,7 @@
 // Counting hints.
-import test_tabs { css, open_tab }
-import ./playing {
-  aid, cell, finish, go_to, miss_the_work_of, nearly_finish, pick, press_keys, select,
-}
+import test_tabs { open_tab }
+import ./playing { aid, cell, finish, go_to, nearly_finish, pick, press_keys, select }
+import ./saving { miss_the_work_of }
 
 with test_tabs
 

@@ -1,8 +1,7 @@
 // The page on a phone, upright and sideways, and in a window that's zoomed in.
-import json
 import test_tabs { BoundingBox, BrowserTab, css, open_blank_tab, open_tab, wait }
 import ./playing {
-  cell, go_to, ink, load_save, nearly_pencil, open_logbook, pair_button, press_keys, said, title,
+  cell, first_answer, go_to, ink, nearly_pencil, open_logbook, pair_button, press_keys, said, title,
 }
 import ./rules/reach { Reach }
 
@@ -26,8 +25,7 @@ fn sideways_phone(reach: Str, number: Int = 1) -> Phone {
   tab = open_blank_tab()
   tab.add_touch_screen()
   tab.resize(width, height)
-  tab.visit("/")
-  load_save(tab, json.fill(`{"reach":?,"reaches":[[?,{"number":?}]]}`, reach, reach, number))
+  tab.visit("/?reach={reach}&survey={number}")
   Phone { tab, width, height }
 }
 
@@ -152,7 +150,7 @@ test "at 400%, a survey can be finished with the pointer, and left for the next"
   set_time_limit(120s)
   tab = open_tab("/")
   tab.resize(320, 180, pixel_ratio: 4.0)
-  ink(tab, "A1 3×4, A2 2×1, B2 3×3, B3 2×4, C1 1×1, C2 2×2, C3 3×4")
+  ink(tab, first_answer)
   tab.click("On to Alder Beck")
   expect title(tab) == "Alder Beck, no. 1"
 }

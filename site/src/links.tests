@@ -1,6 +1,7 @@
 // The address, and the browser's Back and Forward.
 import test_tabs { css, open_blank_tab, open_tab, wait }
 import ./playing { cell, finish, gauges, go_to, pick, said, select, title }
+import ./saving { OlderSurvey, older_save }
 
 with test_tabs
 
@@ -72,7 +73,7 @@ test "a crossing doesn't carry on from one finished survey into another" {
   tab = open_blank_tab()
   is_still = each(false, true)
   tab.set_reduced_motion(is_still)
-  tab.store(:local, "journal", `{"reaches":[["spring",{"number":5}]]}`)
+  tab.store(:local, "journal", older_save([OlderSurvey { reach: "spring", number: "5" }]))
   tab.visit("/?reach=spring&survey=1")
   tab.set_frame_rate(4)
   tab.click("Another survey here")

@@ -1,12 +1,15 @@
-// Saves from the editions before the logbook.
+// Saves from the editions before the logbook. Those that are written out pin what those editions
+// wrote, so leave them as they are.
 import test_tabs { TabStorageArea, css, open_blank_tab, open_tab }
 import ./playing {
-  aid, badges, cell, dropped, finish, go_to, ink, load_save, logbook_lines, open_line, open_number,
-  pick, said, select, title,
+  aid, badges, cell, dropped, finish, go_to, ink, logbook_lines, open_line, open_number, pick, said,
+  select, title,
 }
+import ./saving { OlderSurvey, load_save, older_save }
 
 with test_tabs
 
+// The Spring is at no. 3. The Gorge's no. 1 is on show, with ink, a lone depth and pencil marks.
 const first_edition_save =
   `{"reach":"gorge","reaches":[["spring",{"number":3,"entries":[],"is_finished":false}],`
     + `["gorge",{"number":1,"is_finished":false,"entries":[`
@@ -45,16 +48,13 @@ test "a hint is dropped when a first-edition tab that's still open changes the s
   set_time_limit(120s)
   tab = open_tab("/")
   tab.click("Hint")
-  written = `[{"row":0,"column":1},{"depth":2}]`
-  tab.store(:local, "journal", `{"reaches":[["spring",{"entries":[` + written + "]}]]}")
+  save = `{"reaches":[["spring",{"entries":[[{"row":0,"column":1},{"depth":2}]]}]]}`
+  tab.store(:local, "journal", save)
   expect cell(tab, "A2") == "depth 2, carries 2" and tab.is_visible("Hint")
 }
 
-fn spring_save(progress: Str) -> Text {
-  `{"reach":"spring","reaches":[["spring",` + progress + "]]}"
-}
-
-const fifth_begun = `{"number":5,"entries":[[{"row":0,"column":1},{"ink":{"depth":2,"speed":2}}]],"is_finished":false}`
+// The Spring's no. 5 is on show, with 2×2 in A2.
+const fifth_begun = `{"reach":"spring","reaches":[["spring",{"number":5,"entries":[[{"row":0,"column":1},{"ink":{"depth":2,"speed":2}}]],"is_finished":false}]]}`
 
 const rest_of_fifth = "A3 3×4, B1 1×1, B2 2×3, B3 3×3, C1 2×4, C3 2×1"
 
@@ -62,7 +62,7 @@ test "an older save opens with its work and its count, and its surveys read just
   set_time_limit(120s)
   tab = open_tab("/")
   tab.set_frame_rate(1)
-  load_save(tab, spring_save(fifth_begun))
+  load_save(tab, fifth_begun)
   expect title(tab) == "The Spring, no. 5" and cell(tab, "A2") == "depth 2, speed 2, carries 4"
   expect badges(tab) == ["4 finished"]
   expect logbook_lines(tab) == ["Nos. 1 to 4: finished", "No. 5: in progress"]
@@ -76,14 +76,14 @@ test "an older save opens with its work and its count, and its surveys read just
   expect logbook_lines(tab) == ["Nos. 1 to 5: finished"]
   open_line(tab, "Nos. 1 to 5: finished")
   expect title(tab) == "The Spring, no. 1"
-  expect tab.stored(:unsent, "journal") == spring_save(fifth_begun)
+  expect tab.stored(:unsent, "journal") == fifth_begun
 }
 
 test "a survey that an older save had written in has no count, even after a hint or starting over" {
   set_time_limit(120s)
   tab = open_tab("/")
   tab.set_frame_rate(1)
-  load_save(tab, spring_save(fifth_begun))
+  load_save(tab, fifth_begun)
   tab.click("Start over")
   tab.click("Rub it all out")
   tab.reload()
@@ -97,7 +97,7 @@ test "a survey that an older save left blank starts with no hints" {
   set_time_limit(120s)
   tab = open_tab("/")
   tab.set_frame_rate(1)
-  load_save(tab, spring_save(`{"number":1000000000,"entries":[],"is_finished":false}`))
+  load_save(tab, older_save([OlderSurvey { reach: "spring", number: "1000000000" }]))
   expect logbook_lines(tab) == ["Nos. 1 to 999999999: finished"]
   ink(tab, "A2 2×3, A3 1×2, B1 3×3, B2 3×1, B3 2×1, C3 3×2")
   expect logbook_lines(tab) == ["Nos. 1 to 999999999: finished", "No. 1000000000: finished unaided"]
@@ -106,7 +106,7 @@ test "a survey that an older save left blank starts with no hints" {
 test "an older save that was left on its finale opens there, and moves on" {
   set_time_limit(120s)
   tab = open_tab("/")
-  load_save(tab, spring_save(`{"number":1,"entries":[],"is_finished":true}`))
+  load_save(tab, older_save([OlderSurvey { reach: "spring", is_finished: true }]))
   expect tab.is_visible("The Spring is surveyed") and logbook_lines(tab) == ["No. 1: finished"]
   go_to(tab, "spring")
   expect title(tab) == "The Spring, no. 2"
@@ -116,7 +116,7 @@ test "an older edition's tab that's still open can't change a finished record" {
   set_time_limit(120s)
   tab = open_tab("/")
   finish(tab)
-  tab.store(:unsent, "journal", spring_save(`{"number":3}`))
+  tab.store(:unsent, "journal", `{"reach":"spring","reaches":[["spring",{"number":3}]]}`)
   expect logbook_lines(tab) == ["No. 1: finished unaided", "No. 2: finished"]
   expect badges(tab) == ["2 finished"]
 }
@@ -124,24 +124,12 @@ test "an older edition's tab that's still open can't change a finished record" {
 test "a tab that has missed an older edition's work drops its move, and hides none of it" {
   set_time_limit(120s)
   tab = open_tab("/?reach=spring&survey=5")
-  tab.store(
-    each(TabStorageArea.local, :unsent),
-    "journal",
-    spring_save(fifth_begun),
-    is_heard: false,
-  )
+  tab.store(each(TabStorageArea.local, :unsent), "journal", fifth_begun, is_heard: false)
   ink(tab, "A3 3×4")
   expect said(tab) == dropped and cell(tab, "A2") == "depth 2, speed 2, carries 4"
 }
 
-fn save_with_spring(number: Str, is_finished: Bool) -> Text {
-  `{"reach":"spring","reaches":[["spring",{"number":`
-    + number
-    + `,"is_finished":`
-    + "{is_finished}"
-    + `,"entries":[[{"row":0,"column":0},{"ink":{"depth":3,"speed":4}}]]}],`
-    + `["beck",{"number":1,"entries":[[{"row":0,"column":1},{"ink":{"depth":3,"speed":2}}]]}]]}`
-}
+const beck_begun = OlderSurvey { reach: "beck", ink: "A2 3×2" }
 
 test "a reach whose number is out of range was never played, and the others keep their work" {
   set_time_limit(120s)
@@ -149,7 +137,8 @@ test "a reach whose number is out of range was never played, and the others keep
   number =
     each("-9223372036854775808", "0", "1000000001", "9223372036854775807", "9223372036854775808")
   for is_finished in [false, true] {
-    load_save(tab, save_with_spring(number, is_finished))
+    spring = OlderSurvey { reach: "spring", number, ink: "A1 3×4", is_finished }
+    load_save(tab, older_save([spring, beck_begun]))
     expect badges(tab) == []
     expect tab.is_visible("The Spring, no. 1") and cell(tab, "A1") == "carries 12"
     pick(tab, "A2", 2, 1)
@@ -163,7 +152,8 @@ test "a reach whose number is out of range was never played, and the others keep
 test "the last number can be played, and the count stays after it" {
   set_time_limit(120s)
   tab = open_tab("/")
-  load_save(tab, save_with_spring("999999999", true))
+  spring = OlderSurvey { reach: "spring", number: "999999999", ink: "A1 3×4", is_finished: true }
+  load_save(tab, older_save([spring, beck_begun]))
   go_to(tab, "beck")
   go_to(tab, "spring")
   expect tab.is_visible("The Spring, no. 1000000000") and badges(tab) == ["999999999 finished"]

@@ -8,6 +8,8 @@
 //     carries 1    blank       carries 12     1×1       2×2   3×4
 import test_tabs { BrowserTab, css }
 
+pub const first_answer = "A1 3×4, A2 2×1, B2 3×3, B3 2×4, C1 1×1, C2 2×2, C3 3×4"
+
 pub const dropped =
   "Another tab changed this survey, so that move wasn't made. Choose a cell to go on."
 
@@ -52,24 +54,6 @@ pub fn badges(tab: BrowserTab) -> List<Text> {
   shown
 }
 
-// Opens the page with nothing saved but an older edition's journal.
-pub fn load_save(tab: BrowserTab, save: Str) {
-  for name in tab.stored_keys(:local) { tab.store(:local, name, none, is_heard: false) }
-  for name in tab.stored_keys(:unsent) { tab.store(:unsent, name, none, is_heard: false) }
-  tab.store(:unsent, "journal", save, is_heard: false)
-  tab.visit("/")
-}
-
-// Where the first survey's work is saved.
-pub const first_work = "survey/spring/1/work"
-
-// Two tabs may save at the same moment, and one that's frozen isn't told of the other's saves.
-pub fn miss_the_work_of(other: BrowserTab, tab: BrowserTab) {
-  for name in other.stored_keys(:unsent) {
-    tab.store(:unsent, name, other.stored(:unsent, name), is_heard: false)
-  }
-}
-
 // Fills in the first survey, all but C3.
 pub fn nearly_finish(tab: BrowserTab) {
   select(tab, "A1")
@@ -91,11 +75,17 @@ pub fn finish(tab: BrowserTab) {
 // What the finale says of hints, if anything.
 pub fn aid(tab: BrowserTab) -> Text { tab.texts(css("#aid")).join("") }
 
-// Inks pairs that are written as in "A1 3×4, A2 2×1".
+pub data InkedCell { name: Text, depth: Int, speed: Int }
+
+// Reads pairs that are written as in "A1 3×4, A2 2×1".
+pub fn inked_cells(pairs: Str) -> List<InkedCell> {
+  if pairs.is_empty() { return [] }
+  items = pairs.split_text(", ").list()
+  items.map(it => InkedCell { name: it[..2], depth: it[3] - '0', speed: it[it.size - 1] - '0' })
+}
+
 pub fn ink(tab: BrowserTab, pairs: Str) {
-  for item in pairs.split_text(", ") {
-    pick(tab, item[..2], item[3] - '0', item[item.size - 1] - '0')
-  }
+  for inked in inked_cells(pairs) { pick(tab, inked.name, inked.depth, inked.speed) }
 }
 
 pub fn open_logbook(tab: BrowserTab, reach: Str = "spring") {

@@ -1,10 +1,10 @@
 // Removing a survey from the logbook.
 import test_tabs { BrowserTab, css, open_tab, role, wait }
 import ./playing {
-  aid, badges, cell, close_logbook, dropped, finish, first_work, go_to, ink, load_save,
-  logbook_lines, miss_the_work_of, open_logbook, open_number, press_keys, said, select, shown_lines,
-  title,
+  aid, badges, cell, close_logbook, dropped, finish, go_to, ink, logbook_lines, open_logbook,
+  open_number, press_keys, said, select, shown_lines, title,
 }
+import ./saving { first_work, load_save, miss_the_work_of }
 
 with test_tabs
 

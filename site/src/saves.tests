@@ -1,6 +1,7 @@
 // Keeping work between visits, and what follows a crash, full storage or a damaged save.
 import test_tabs { css, open_tab }
-import ./playing { badges, cell, first_work, gauges, go_to, load_save, logbook_lines, pick }
+import ./playing { badges, cell, first_answer, gauges, go_to, logbook_lines, pick }
+import ./saving { OlderSurvey, first_work, load_save, older_save, work_with }
 
 with test_tabs
 
@@ -72,25 +73,16 @@ test "a damaged record costs only its own survey" {
   expect logbook_lines(tab) == ["No. 1: in progress", "No. 7: in progress"]
 }
 
-// The first survey's answer, saved as unfinished.
-const unmarked = `{"entries":[[{"row":0,"column":0},{"ink":{"depth":3,"speed":4}}],`
-  + `[{"row":0,"column":1},{"ink":{"depth":2,"speed":1}}],`
-  + `[{"row":1,"column":1},{"ink":{"depth":3,"speed":3}}],`
-  + `[{"row":1,"column":2},{"ink":{"depth":2,"speed":4}}],`
-  + `[{"row":2,"column":0},{"ink":{"depth":1,"speed":1}}],`
-  + `[{"row":2,"column":1},{"ink":{"depth":2,"speed":2}}],`
-  + `[{"row":2,"column":2},{"ink":{"depth":3,"speed":4}}]],"is_finished":false}`
-
-const unmarked_journal = `{"reach":"spring","reaches":[["spring",` + unmarked + "]]}"
+// The first survey has its whole answer, but isn't marked as finished.
+const unmarked = OlderSurvey { reach: "spring", ink: first_answer, is_finished: false }
 
 test "a finished survey that's saved as unfinished counts, and can be left for the next" {
   set_time_limit(120s)
   tab = open_tab("/")
   if each(false, true) {
-    load_save(tab, unmarked_journal)
+    load_save(tab, older_save([unmarked]))
   } else {
-    record = unmarked.replace(`"is_finished"`, `"hints":0,"is_uncounted":false,"is_finished"`)
-    tab.store(:unsent, first_work, record)
+    tab.store(:unsent, first_work, work_with(first_answer))
   }
 
   expect tab.is_visible("The Spring is surveyed")
@@ -103,12 +95,12 @@ test "however an unmarked survey comes on show and is left, it counts once" {
   set_time_limit(120s)
   tab = open_tab("/")
   tab.set_frame_rate(1)
-  save = unmarked_journal
+  save = older_save([unmarked])
   arrival = each("reload", "other tab", "travel")
   for way_out in ["On to Alder Beck", "Another survey here", "spring", "ford"] {
     load_save(tab, match arrival {
       "reload" => copy save
-      "travel" => save.replace(`"reach":"spring"`, `"reach":"beck"`)
+      "travel" => older_save([unmarked], on_show: "beck")
       else => "\{}"
     })
 

@@ -1,9 +1,9 @@
 // Two tabs at once, and what happens after one finds that it has missed the other's work.
 import test_tabs { BrowserTab, css, open_tab }
 import ./playing {
-  cell, dropped, finish, first_work, go_to, load_save, miss_the_work_of, pair_button, pick,
-  press_keys, said, select, title,
+  cell, dropped, finish, go_to, pair_button, pick, press_keys, said, select, title,
 }
+import ./saving { first_work, load_save, miss_the_work_of, work_with }
 
 with test_tabs
 
@@ -119,19 +119,18 @@ fn perform(tab: BrowserTab, acts: [Act]) {
   }
 }
 
-// The other tab has inked 2×2 in C2.
-const their_save = `{"entries":[[{"row":2,"column":1},{"ink":{"depth":2,"speed":2}}]],`
-  + `"hints":0,"is_uncounted":false,"is_finished":false}`
-
 // Leaves C2 selected, in a notebook where every kind of move can be made.
 fn prepare(tab: BrowserTab) {
   select(tab, "A1")
   press_keys(tab, "p 3 4 right 2 1 down 3 3 right 2 down 3 4 left left 1 1 right p 3 3 4 ctrl+z")
 }
 
+// All that the other tab has written.
+const their_work = work_with("C2 2×2")
+
 fn fall_behind(tab: BrowserTab) {
   prepare(tab)
-  tab.store(:unsent, first_work, their_save, is_heard: false)
+  tab.store(:unsent, first_work, their_work, is_heard: false)
 }
 
 test "whichever move is dropped, the notebook says so, and digits then write nothing" {
@@ -157,7 +156,7 @@ test "whichever move is dropped, the notebook says so, and digits then write not
   )
   expect said(tab) == dropped
   press_keys(tab, "4 1 9")
-  expect said(tab) == dropped and tab.stored(:unsent, first_work) == their_save
+  expect said(tab) == dropped and tab.stored(:unsent, first_work) == their_work
 }
 
 test "the second half of a double click doesn't make the move that the first half couldn't" {
@@ -181,7 +180,7 @@ test "the message stays when news of the other tab arrives, however late" {
   tab = open_tab("/")
   fall_behind(tab)
   tab.press("1")
-  tab.store(:unsent, first_work, their_save.replace(`"speed":2`, `"speed":3`))
+  tab.store(:unsent, first_work, work_with("C2 2×3"))
   tab.press("4")
   expect said(tab) == dropped and cell(tab, "C2") == "depth 2, speed 3, carries 6"
 }
@@ -206,7 +205,7 @@ test "choosing a cell, or using the table or a tool, ends the message and lets d
   ] {
     load_save(tab, "\{}")
     select(tab, "C2")
-    tab.store(:unsent, first_work, their_save, is_heard: false)
+    tab.store(:unsent, first_work, their_work, is_heard: false)
     tab.press("1")
     expect said(tab) == dropped
     perform(tab, [act])
