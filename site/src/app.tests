@@ -11,7 +11,6 @@ with test_tabs
 
 // The puzzles are pinned in setter.tests, which doesn't run the page's JavaScript.
 test "the browser sets the puzzles that are pinned" {
-  set_time_limit(120s)
   tab = open_tab("/")
   for reach in Reach.all {
     go_to(tab, reach.name)

@@ -81,7 +81,6 @@ fn digit_shape(tab: BrowserTab, x: Int) -> List<Bool> {
 }
 
 test "the depth is written on the left, and the speed on the right" {
-  set_time_limit(120s)
   tab = open_tab("/")
   var lefts = List<List<Bool>>(), rights = List<List<Bool>>()
   for (depth, speed) in [(2, 1), (2, 4), (1, 4)] {

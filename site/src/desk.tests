@@ -108,7 +108,6 @@ test "Undo and Redo go a step at a time, and a double click is one step" {
 }
 
 test "in Pencil, a double click on a pair pencils it in or out, as one move" {
-  set_time_limit(120s)
   tab = open_tab("/")
   tab.set_frame_rate(1)
   select(tab, "A1")
@@ -123,7 +122,6 @@ test "in Pencil, a double click on a pair pencils it in or out, as one move" {
 }
 
 test "a double click on Undo or Redo takes two steps" {
-  set_time_limit(120s)
   tab = open_tab("/")
   for speed in 1..=4 { pick(tab, "C2", 1, speed) }
   tab.double_click("Undo")
@@ -189,7 +187,6 @@ fn begin_with(tab: BrowserTab, keys: Str) {
 const only_ink = "Every cell has one pair, but only ink finishes a survey."
 
 test "the answer in pencil doesn't finish the survey, but one press inks it in" {
-  set_time_limit(120s)
   tab = open_tab("/")
   nearly_pencil(tab)
   press_keys(tab, "3 4")
@@ -211,7 +208,6 @@ fn own_cells(tab: BrowserTab) -> List<Text> {
 }
 
 test "wrong marks get the same offer, and one Undo takes back their inking" {
-  set_time_limit(120s)
   tab = open_tab("/")
   nearly_pencil(tab)
   press_keys(tab, "4 3 p")
@@ -242,7 +238,6 @@ test "wrong marks get the same offer, and one Undo takes back their inking" {
 }
 
 test "ink isn't offered while a cell is blank, or has two marks or a lone depth" {
-  set_time_limit(120s)
   tab = open_tab("/")
   nearly_pencil(tab)
   expect not is_ink_offered(tab)
@@ -255,7 +250,6 @@ test "ink isn't offered while a cell is blank, or has two marks or a lone depth"
 }
 
 test "a hint, a refusal, half a mark or a complaint is said first, and the button stays" {
-  set_time_limit(120s)
   tab = open_tab("/")
   nearly_pencil(tab)
   press_keys(tab, "3 4")
@@ -271,7 +265,6 @@ test "a hint, a refusal, half a mark or a complaint is said first, and the butto
 }
 
 test "the offer doesn't move the table, and can be taken by the keyboard" {
-  set_time_limit(120s)
   tab = open_tab("/")
   (width, height) = each((1280, 800), (390, 800))
   tab.resize(width, height)

@@ -6,7 +6,6 @@ with test_tabs
 fn caption(tab: BrowserTab) -> Text { tab.texts(css("figcaption")).join("") }
 
 test "only the right pair, the right way round, finishes the survey" {
-  set_time_limit(120s)
   tab = open_tab("/")
   nearly_finish(tab)
   pick(tab, "C3", 4, 3)
@@ -19,7 +18,6 @@ test "only the right pair, the right way round, finishes the survey" {
 }
 
 test "a finished survey can't be spoiled by a stray key, and is still there after a reload" {
-  set_time_limit(120s)
   tab = open_tab("/")
   finish(tab)
   press_keys(tab, "4 backspace ctrl+z h")
@@ -29,7 +27,6 @@ test "a finished survey can't be spoiled by a stray key, and is still there afte
 }
 
 test "the dipper crosses each row in turn, and again when it's asked" {
-  set_time_limit(120s)
   tab = open_tab("/")
   tab.set_frame_rate(4)
   finish(tab)
@@ -47,7 +44,6 @@ test "the dipper crosses each row in turn, and again when it's asked" {
 }
 
 test "moving on in the middle of the crossing ends it, and the survey counts once" {
-  set_time_limit(120s)
   tab = open_tab("/")
   finish(tab)
   tab.click("On to Alder Beck")
@@ -61,7 +57,6 @@ test "moving on in the middle of the crossing ends it, and the survey counts onc
 }
 
 test "another survey in the same reach is a new one, with a clean notebook" {
-  set_time_limit(120s)
   tab = open_tab("/")
   finish(tab)
   tab.click("Another survey here")
@@ -82,7 +77,6 @@ test "the last reach's finale counts its hints, and has no reach to go on to" {
 }
 
 test "with reduced motion, the dipper waits to be asked" {
-  set_time_limit(120s)
   tab = open_tab("/")
   tab.set_reduced_motion(true)
   finish(tab)
@@ -109,7 +103,6 @@ fn finish_by_double_click(width: Int, height: Int, landing: Str) -> BrowserTab {
 }
 
 test "a double click on the last pair doesn't leave the finished survey" {
-  set_time_limit(120s)
   tab = finish_by_double_click(1000, 600, "Another survey here")
   expect tab.is_visible("The Spring, no. 4")
   tab.press_in("Another survey here", "enter")
@@ -117,7 +110,6 @@ test "a double click on the last pair doesn't leave the finished survey" {
 }
 
 test "a double click on the last pair doesn't start a crossing that wasn't asked for" {
-  set_time_limit(120s)
   tab = finish_by_double_click(1280, 800, "Watch the crossing")
   expect caption(tab).starts_with("Row C")
 }

@@ -24,7 +24,6 @@ test "a hint counts each time it's shown, and nothing lowers the count" {
 }
 
 test "one survey's hints aren't counted against another" {
-  set_time_limit(120s)
   tab = open_tab(each("/?reach=spring&survey=11", "/?reach=beck&survey=1"))
   tab.click("Hint")
   tab.visit("/?reach=spring&survey=1")
@@ -43,7 +42,6 @@ test "another tab's hint counts, and drops no move, whether or not this tab is t
 }
 
 test "another tab's hint ends neither Undo's history nor half a pencil mark" {
-  set_time_limit(120s)
   (first, second) = (open_tab("/"), open_tab("/"))
   pick(first, "A1", 3, 4)
   select(first, "C2")
@@ -55,7 +53,6 @@ test "another tab's hint ends neither Undo's history nor half a pencil mark" {
 }
 
 test "a hint in a tab that's behind adds to the count, and spoils no work" {
-  set_time_limit(120s)
   (behind, ahead) = (open_tab("/"), open_tab("/", browser: "ahead"))
   ahead.click("Hint")
   nearly_finish(ahead)

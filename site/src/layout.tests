@@ -51,7 +51,6 @@ fn gauges_box(tab: BrowserTab) -> BoundingBox {
 }
 
 test "on a sideways phone, a move in the largest survey takes no scrolling" {
-  set_time_limit(120s)
   phone = sideways_phone("gorge")
   tab = phone.tab
   for target in [
@@ -122,7 +121,6 @@ test "on a sideways phone, a long hint is in view beside the largest table" {
 }
 
 test "on a sideways phone, the offer of ink fits, and then the crossing is in view" {
-  set_time_limit(120s)
   phone = sideways_phone("spring")
   tab = phone.tab
   nearly_pencil(tab)
@@ -136,7 +134,6 @@ test "on a sideways phone, the offer of ink fits, and then the crossing is in vi
 }
 
 test "zoomed in, the cells are large enough, and the page doesn't scroll sideways" {
-  set_time_limit(120s)
   tab = open_tab(each("/?reach=spring&survey=1", "/?reach=gorge&survey=12"))
   for (width, height) in [(320, 180), (427, 240), (512, 288)] {
     tab.resize(width, height)
@@ -147,7 +144,6 @@ test "zoomed in, the cells are large enough, and the page doesn't scroll sideway
 }
 
 test "at 400%, a survey can be finished with the pointer, and left for the next" {
-  set_time_limit(120s)
   tab = open_tab("/")
   tab.resize(320, 180, pixel_ratio: 4.0)
   ink(tab, first_answer)

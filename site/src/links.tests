@@ -9,7 +9,6 @@ const twelfth = "/?reach=gorge&survey=12"
 const no_survey = "That link names no survey."
 
 test "a link opens its survey, and Back and Forward go between those that were opened" {
-  set_time_limit(120s)
   tab = open_tab(twelfth)
   expect title(tab) == "The Gorge, no. 12" and tab.is_disabled("Start over")
   expect gauges(tab)[0].ends_with("of 99")
@@ -52,7 +51,6 @@ test "an address that names no survey opens the last, and says so unless it's ba
 }
 
 test "a broken link is reported over a finale too" {
-  set_time_limit(120s)
   tab = open_tab("/")
   finish(tab)
   expect not tab.is_visible(no_survey)
@@ -61,7 +59,6 @@ test "a broken link is reported over a finale too" {
 }
 
 test "a reach is returned to at the survey that any tab last opened there" {
-  set_time_limit(120s)
   (tab, other) = (open_tab("/"), open_tab(twelfth, browser: "other"))
   tab.store(:local, "bookmarks", other.stored(:local, "bookmarks"), is_heard: false)
   go_to(tab, "gorge")
@@ -69,7 +66,6 @@ test "a reach is returned to at the survey that any tab last opened there" {
 }
 
 test "a crossing doesn't carry on from one finished survey into another" {
-  set_time_limit(120s)
   tab = open_blank_tab()
   is_still = each(false, true)
   tab.set_reduced_motion(is_still)
@@ -88,7 +84,6 @@ test "a crossing doesn't carry on from one finished survey into another" {
 }
 
 test "Copy link gives the address, which carries no work, and says so" {
-  set_time_limit(120s)
   tab = open_tab(twelfth)
   pick(tab, "A1", 6, 3)
   tab.click(css("#reach"))

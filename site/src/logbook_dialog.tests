@@ -42,7 +42,6 @@ test "a number may have spaces round it, and a comma between its thousands" {
 }
 
 test "anything but a number in range is refused, and changes nothing" {
-  set_time_limit(120s)
   tab = open_tab("/")
   open_logbook(tab)
   for typed in ["0", "-3", "1000000001", "2.5", "seven", ""] {
@@ -96,7 +95,6 @@ test "moving on from the last number goes round, past what's finished" {
 }
 
 test "the logbook works by keyboard, and hands the keys back to the survey" {
-  set_time_limit(120s)
   tab = open_tab("/")
   tab.press_in(css("#reach"), "enter")
   press_keys(tab, "tab enter escape")
@@ -115,7 +113,6 @@ test "the logbook works by keyboard, and hands the keys back to the survey" {
 }
 
 test "an open logbook keeps up with another tab" {
-  set_time_limit(120s)
   (reading, other) = (open_tab("/"), open_tab("/?reach=spring&survey=7"))
   open_logbook(reading)
   pick(other, "A2", 3, 4)

@@ -17,7 +17,6 @@ const first_edition_save =
     + `[{"row":4,"column":5},{"pencil":[{"depth":6,"speed":7},{"depth":7,"speed":6}]}]]}]]}`
 
 test "a save from the first edition opens with all its work" {
-  set_time_limit(120s)
   tab = open_blank_tab()
   tab.store(:local, "journal", first_edition_save)
   tab.visit("/")
@@ -29,7 +28,6 @@ test "a save from the first edition opens with all its work" {
 }
 
 test "new work is added to a first-edition save, and what's erased from one stays erased" {
-  set_time_limit(120s)
   tab = open_blank_tab()
   tab.store(:local, "journal", first_edition_save)
   tab.visit("/")
@@ -45,7 +43,6 @@ test "new work is added to a first-edition save, and what's erased from one stay
 }
 
 test "a hint is dropped when a first-edition tab that's still open changes the survey" {
-  set_time_limit(120s)
   tab = open_tab("/")
   tab.click("Hint")
   save = `{"reaches":[["spring",{"entries":[[{"row":0,"column":1},{"depth":2}]]}]]}`
@@ -94,7 +91,6 @@ test "a survey that an older save had written in has no count, even after a hint
 }
 
 test "a survey that an older save left blank starts with no hints" {
-  set_time_limit(120s)
   tab = open_tab("/")
   tab.set_frame_rate(1)
   load_save(tab, older_save([OlderSurvey { reach: "spring", number: "1000000000" }]))
@@ -104,7 +100,6 @@ test "a survey that an older save left blank starts with no hints" {
 }
 
 test "an older save that was left on its finale opens there, and moves on" {
-  set_time_limit(120s)
   tab = open_tab("/")
   load_save(tab, older_save([OlderSurvey { reach: "spring", is_finished: true }]))
   expect tab.is_visible("The Spring is surveyed") and logbook_lines(tab) == ["No. 1: finished"]
@@ -113,7 +108,6 @@ test "an older save that was left on its finale opens there, and moves on" {
 }
 
 test "an older edition's tab that's still open can't change a finished record" {
-  set_time_limit(120s)
   tab = open_tab("/")
   finish(tab)
   tab.store(:unsent, "journal", `{"reach":"spring","reaches":[["spring",{"number":3}]]}`)
@@ -122,7 +116,6 @@ test "an older edition's tab that's still open can't change a finished record" {
 }
 
 test "a tab that has missed an older edition's work drops its move, and hides none of it" {
-  set_time_limit(120s)
   tab = open_tab("/?reach=spring&survey=5")
   tab.store(each(TabStorageArea.local, :unsent), "journal", fifth_begun, is_heard: false)
   ink(tab, "A3 3×4")
@@ -150,7 +143,6 @@ test "a reach whose number is out of range was never played, and the others keep
 }
 
 test "the last number can be played, and the count stays after it" {
-  set_time_limit(120s)
   tab = open_tab("/")
   spring = OlderSurvey { reach: "spring", number: "999999999", ink: "A1 3×4", is_finished: true }
   load_save(tab, older_save([spring, beck_begun]))

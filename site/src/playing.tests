@@ -6,6 +6,10 @@
 //     carries 12   carries 2   1×3            3×4       2×1   1×3
 //     boulder      carries 9   speed 4        boulder   3×3   2×4
 //     carries 1    blank       carries 12     1×1       2×2   3×4
+//
+// Stet stops a run of a test after 30 s of work, and the browser's layout and painting count. So a
+// test that has been seen to take 10 s begins with `set_time_limit(120s)`, to leave room for a busy
+// machine. That line can't go in a helper. `stet test -v` lists the slow tests.
 import test_tabs { BrowserTab, css }
 
 pub const first_answer = "A1 3×4, A2 2×1, B2 3×3, B3 2×4, C1 1×1, C2 2×2, C3 3×4"

@@ -18,7 +18,6 @@ test "each reach says how large and how hard it is" {
 }
 
 test "a hint doesn't follow the player to another reach" {
-  set_time_limit(120s)
   tab = open_tab("/")
   tab.click("Hint")
   expect tab.is_visible("Write it in")

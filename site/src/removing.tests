@@ -58,7 +58,6 @@ test "removed surveys open blank and stay unlisted, and no other is changed" {
 }
 
 test "Cancel and Escape change nothing" {
-  set_time_limit(120s)
   tab = open_tab("/")
   ink(tab, "A1 3×4")
   open_logbook(tab)
@@ -76,7 +75,6 @@ test "Cancel and Escape change nothing" {
 }
 
 test "the survey on show stays on show, blank and past undoing, until its next entry" {
-  set_time_limit(120s)
   tab = open_tab("/")
   ink(tab, "A1 3×4")
   open_logbook(tab)
@@ -120,7 +118,6 @@ test "by keyboard, the focus goes to the next line, or else the one before" {
 }
 
 test "a removed survey can be begun again, and finished with a hint" {
-  set_time_limit(120s)
   tab = open_tab(seventh)
   tab.set_frame_rate(1)
   ink(tab, "A2 3×4")
@@ -246,7 +243,6 @@ test "if two tabs ask about one survey, the second answer finds it gone, and the
 }
 
 test "going Back withdraws the question about removing" {
-  set_time_limit(120s)
   tab = open_tab("/")
   open_number(tab, 7)
   ink(tab, "A2 3×4")
@@ -258,7 +254,6 @@ test "going Back withdraws the question about removing" {
 }
 
 test "an older save's survey stays removed, is never called unaided, and costs no finish" {
-  set_time_limit(120s)
   tab = open_tab("/")
   tab.set_frame_rate(1)
   save = `{"reaches":[["spring",{"number":7,"entries":[[{"row":0,"column":1},{"depth":3}]]}]]}`
@@ -272,7 +267,6 @@ test "an older save's survey stays removed, is never called unaided, and costs n
 }
 
 test "a survey can be removed when nothing can be saved" {
-  set_time_limit(120s)
   tab = open_tab("/")
   ink(tab, "A1 3×4")
   tab.set_storage_full(true)
@@ -283,7 +277,6 @@ test "a survey can be removed when nothing can be saved" {
 
 // With one line, Remove it comes up where Remove was. With more, a line lies under Remove it.
 test "a double click on Remove only asks, and one on Remove it removes one line and keeps the focus" {
-  set_time_limit(120s)
   tab = open_tab(seventh)
   count = each(1, 4)
   for number in 1..=count { tab.store(:unsent, "survey/spring/{number}/hints", "1") }

@@ -6,7 +6,6 @@ import ./saving { OlderSurvey, first_work, load_save, older_save, work_with }
 with test_tabs
 
 test "work is kept through a reload, and through a trip to another reach" {
-  set_time_limit(120s)
   tab = open_tab("/")
   pick(tab, "A1", 3, 4)
   go_to(tab, "ford")
@@ -20,7 +19,6 @@ test "work is kept through a reload, and through a trip to another reach" {
 
 // A test can't kill the browser, so this takes away what that can: the last minute of plain saves.
 test "work outlasts a crash" {
-  set_time_limit(120s)
   tab = open_tab("/")
   pick(tab, "A1", 3, 4)
   for name in tab.stored_keys(:local) { tab.store(:local, name, none, is_heard: false) }
@@ -29,7 +27,6 @@ test "work outlasts a crash" {
 }
 
 test "the game goes on when nothing can be saved" {
-  set_time_limit(120s)
   tab = open_tab("/")
   tab.set_storage_full(true)
   pick(tab, "A1", 3, 4)
@@ -48,7 +45,6 @@ test "the game goes on when nothing can be saved" {
 }
 
 test "a damaged save gives a fresh start" {
-  set_time_limit(120s)
   tab = open_tab("/")
   pick(tab, "A1", 3, 4)
   tab.store(:unsent, first_work, "soggy")
@@ -77,7 +73,6 @@ test "a damaged record costs only its own survey" {
 const unmarked = OlderSurvey { reach: "spring", ink: first_answer, is_finished: false }
 
 test "a finished survey that's saved as unfinished counts, and can be left for the next" {
-  set_time_limit(120s)
   tab = open_tab("/")
   if each(false, true) {
     load_save(tab, older_save([unmarked]))

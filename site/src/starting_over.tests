@@ -5,7 +5,6 @@ import ./playing { cell, dropped, go_to, pick, said }
 with test_tabs
 
 test "one stray press on Start over loses nothing" {
-  set_time_limit(120s)
   tab = open_tab("/")
   pick(tab, "A1", 3, 4)
   tab.click("Start over")
@@ -15,7 +14,6 @@ test "one stray press on Start over loses nothing" {
 }
 
 test "starting over can be undone" {
-  set_time_limit(120s)
   tab = open_tab("/")
   pick(tab, "A1", 3, 4)
   tab.click("Start over")
@@ -27,7 +25,6 @@ test "starting over can be undone" {
 }
 
 test "a yes to starting over doesn't wipe what another tab has written meanwhile" {
-  set_time_limit(120s)
   (asking, other) = (open_tab("/"), open_tab("/"))
   pick(asking, "A1", 3, 4)
   asking.click("Start over")
@@ -51,7 +48,6 @@ test "a yes to starting over doesn't wipe a survey that another tab has gone to 
 }
 
 test "going Back withdraws the question about starting over" {
-  set_time_limit(120s)
   tab = open_tab("/")
   pick(tab, "A1", 3, 4)
   go_to(tab, "beck")

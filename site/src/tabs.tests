@@ -24,7 +24,6 @@ test "two tabs share one notebook, and neither can undo the other's work" {
 }
 
 test "each tab stays on its own survey, and neither's move disturbs the other" {
-  set_time_limit(120s)
   first = open_tab("/")
   is_told = each(false, true)
   second = open_tab("/?reach=spring&survey=7", browser: if is_told { "tab" } else { "other" })
@@ -49,7 +48,6 @@ test "each tab stays on its own survey, and neither's move disturbs the other" {
 }
 
 test "a pair is written in this tab's survey, though another tab has gone to another reach" {
-  set_time_limit(120s)
   (tab, other) = (open_tab("/"), open_tab("/", browser: "other"))
   select(tab, "A2")
   go_to(other, "beck")
@@ -64,7 +62,6 @@ test "a pair is written in this tab's survey, though another tab has gone to ano
 }
 
 test "a tab that's behind doesn't wipe the cells that another has filled" {
-  set_time_limit(120s)
   (behind, ahead) = (open_tab("/"), open_tab("/", browser: "ahead"))
   select(behind, "A2")
   pick(ahead, "A1", 3, 4)
@@ -81,7 +78,6 @@ test "a tab that's behind doesn't wipe the cells that another has filled" {
 }
 
 test "the rest of a pair whose first digit was dropped doesn't spoil another tab's entry" {
-  set_time_limit(120s)
   (behind, ahead) = (open_tab("/"), open_tab("/", browser: "ahead"))
   select(behind, "C2")
   pick(ahead, "C2", 2, 2)
@@ -176,7 +172,6 @@ test "the second half of a double click doesn't make the move that the first hal
 }
 
 test "the message stays when news of the other tab arrives, however late" {
-  set_time_limit(120s)
   tab = open_tab("/")
   fall_behind(tab)
   tab.press("1")

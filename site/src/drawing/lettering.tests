@@ -60,7 +60,6 @@ fn read_section(tab: BrowserTab) -> List<Text> {
 }
 
 test "the plan shows the flow, every kind of scrap and each row's total, in their places" {
-  set_time_limit(120s)
   tab = open_tab("/")
   go_to(tab, "beck")
   expect read_plan(tab, 4, 4)[1..] == [
@@ -80,7 +79,6 @@ fn scribble(tab: BrowserTab) {
 }
 
 test "the plan shows the player's ink, depths and pencil marks, and what they add up to" {
-  set_time_limit(120s)
   tab = open_tab("/")
   scribble(tab)
   expect read_plan(tab, 3, 3) == [
@@ -93,7 +91,6 @@ test "the plan shows the player's ink, depths and pencil marks, and what they ad
 }
 
 test "up to six pencil marks are listed under their scrap, and more are summed up" {
-  set_time_limit(120s)
   tab = open_tab("/")
   select(tab, "B3")
   press_keys(tab, "p 2 3 down left 2 1 2 2 2 3 2 4 3 1 3 2")
@@ -106,7 +103,6 @@ test "up to six pencil marks are listed under their scrap, and more are summed u
 }
 
 test "the cross section has each cell's figures, and a scale where the depth isn't known" {
-  set_time_limit(120s)
   tab = open_tab("/")
   expect read_section(tab) == ["", "1 / 2 / ? / 3 / 4 / ?×? = 9", "1 / 2 / ? / 3 / 4 / ?×4 = ?"]
   scribble(tab)
@@ -124,7 +120,6 @@ fn stands_out(tab: BrowserTab, word: Word) -> Bool {
 }
 
 test "each number on the plan shows in its pixels, on deep water as on shallow" {
-  set_time_limit(120s)
   tab = open_tab("/")
   pick(tab, "A1", 4, 3)
   pick(tab, "B3", 1, 4)

@@ -6,7 +6,6 @@ import ./setter { set_puzzle }
 import ../explaining { explain }
 
 test "hints alone finish any survey, and never make a mistake" (reach: Reach, number: Int) {
-  set_time_limit(120s)
   puzzle = set_puzzle(reach, number)
   var notebook = Notebook(puzzle.survey)
   while find_hint(puzzle, notebook) is some(hint) {
@@ -84,7 +83,6 @@ test "from a player's own notes, hints finish the survey by reasons that are tru
   seed: Int,
   is_careless: Bool,
 ) {
-  set_time_limit(120s)
   puzzle = set_puzzle(reach, seed)
   var rng = random.new(seed)
   var notebook = scribble_on(puzzle, if is_careless { 0.4 } else { 0.0 }, edit rng)

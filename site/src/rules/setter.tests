@@ -44,7 +44,6 @@ fn as_numbers(cell: Cell) -> (Int, Int) {
 }
 
 test "a plain search finds the answer, and no other" {
-  set_time_limit(120s)
   puzzle = set_puzzle(Reach.all[each(0..6)], each(1..6))
   var filled = List<(Int, Int)>(), found = List<List<(Int, Int)>>()
   search(puzzle.survey, edit filled, edit found)
@@ -52,7 +51,6 @@ test "a plain search finds the answer, and no other" {
 }
 
 test "any number gives a puzzle of its reach's size, with work to do" (reach: Reach, number: Int) {
-  set_time_limit(120s)
   rows = set_puzzle(reach, number).survey.clues
   expect rows.size == reach.rows and rows.all(row => row.size == reach.columns)
   clues = rows.flat_map(row => row)
@@ -98,7 +96,6 @@ fn can_make(products: [Set<Int>], total: Int) -> Bool {
 }
 
 test "a survey is no harder than its reach's description says" (number: Int) {
-  set_time_limit(120s)
   for at, most_unknowns in [1, 1, 2, 2, 2, 3] {
     expect can_be_worked_out(set_puzzle(Reach.all[at], number).survey, most_unknowns)
   }
@@ -112,7 +109,6 @@ test "the later reaches do need more than one unknown at a time" {
 }
 
 test "one more scrap may be lost just when a player could do without it" {
-  set_time_limit(120s)
   puzzle = set_puzzle(Reach.all[each(0..6)], 1)
   for spot in spots(puzzle.answer) {
     if puzzle.survey.clue(spot) == :boulder { continue }
