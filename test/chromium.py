@@ -16,8 +16,8 @@ MESSAGE_NUMBERS = itertools.count(1)
 
 
 class Tab:
-    def __init__(self, chromium, address):
-        self.chromium, self.address, self.session = chromium, address, {}
+    def __init__(self, browser):
+        self.browser, self.chromium, self.session = browser, browser.process, {}
         target = self.call("Target.createTarget", url="about:blank")
         self.session = self.call("Target.attachToTarget", flatten=True, **target)
 
@@ -94,9 +94,6 @@ class Tab:
     def slow_down(self, times):
         self.call("Emulation.setCPUThrottlingRate", rate=times)
 
-    def kill_browser(self):
-        os.killpg(self.chromium.pid, signal.SIGKILL)
-
 
 def elements(selector):
     return f"Array.from(document.querySelectorAll({json.dumps(selector)}))"
@@ -111,40 +108,52 @@ class QuietHandler(http.server.SimpleHTTPRequestHandler):
         pass
 
 
+class Browser:
+    """Chromium, which keeps what it has saved from one start to the next."""
+
+    def __init__(self, profile, address, more_flags):
+        self.profile, self.address, self.more_flags = profile, address, more_flags
+        self.start()
+
+    def start(self):
+        names = [os.environ.get(name, "") for name in ["CHROME", "CHROME_PATH"]]
+        names += ["chromium", "chromium-browser", "google-chrome"]
+        program = next(filter(None, map(shutil.which, names)))
+        flags = ["--headless", "--remote-debugging-pipe", f"--user-data-dir={self.profile}"]
+        flags += ["--window-size=1280,900", "--force-prefers-reduced-motion", *self.more_flags]
+        if os.geteuid() == 0:
+            flags.append("--no-sandbox")  # Chromium won't start as root without this.
+
+        # Chromium takes its orders on descriptor 3, and answers on 4.
+        command = ["sh", "-c", 'exec "$@" 3<&0 4>&1 >/dev/null 2>&1', "sh", program, *flags]
+        pipes = dict(stdin=subprocess.PIPE, stdout=subprocess.PIPE)
+        self.process = subprocess.Popen(command, start_new_session=True, **pipes)
+
+    def close(self):
+        with self.process:
+            self.process.terminate()
+
+    def crash_and_restart(self):
+        os.killpg(self.process.pid, signal.SIGKILL)
+        self.close()
+        self.start()
+
+
 @contextlib.contextmanager
-def new_browser():
-    """Gives a function that starts it, each time with what it had saved."""
+def serve_site():
     handler = functools.partial(QuietHandler, directory=os.environ["SITE"])
     with http.server.ThreadingHTTPServer(("127.0.0.1", 0), handler) as server:
         threading.Thread(target=server.serve_forever, args=[0.05], daemon=True).start()
-        with tempfile.TemporaryDirectory(ignore_cleanup_errors=True) as profile:
-            try:
-                yield functools.partial(run, profile, f"http://127.0.0.1:{server.server_port}")
-            finally:
-                server.shutdown()
-
-
-@contextlib.contextmanager
-def run(profile, address, *more_flags):
-    names = [os.environ.get(name, "") for name in ["CHROME", "CHROME_PATH"]]
-    names += ["chromium", "chromium-browser", "google-chrome"]
-    program = next(filter(None, map(shutil.which, names)))
-    flags = ["--headless", "--remote-debugging-pipe", f"--user-data-dir={profile}"]
-    flags += ["--window-size=1280,900", "--force-prefers-reduced-motion", *more_flags]
-    if os.geteuid() == 0:
-        flags.append("--no-sandbox")  # Chromium won't start as root without this.
-
-    # Chromium takes its orders on descriptor 3, and answers on 4.
-    command = ["sh", "-c", 'exec "$@" 3<&0 4>&1 >/dev/null 2>&1', "sh", program, *flags]
-    pipes = dict(stdin=subprocess.PIPE, stdout=subprocess.PIPE)
-    with subprocess.Popen(command, start_new_session=True, **pipes) as chromium:
         try:
-            yield Tab(chromium, address)
+            yield f"http://127.0.0.1:{server.server_port}"
         finally:
-            chromium.terminate()
+            server.shutdown()
 
 
-@contextlib.contextmanager
-def open_tab(*flags):
-    with new_browser() as start, start(*flags) as tab:
-        yield tab
+def run_checks(*checks, flags=()):
+    """Hands each a blank tab in a new browser, since IndexedDB may hang in one that's been wiped."""
+    with serve_site() as address:
+        for check in checks:
+            with tempfile.TemporaryDirectory(ignore_cleanup_errors=True) as profile:
+                with contextlib.closing(Browser(profile, address, flags)) as browser:
+                    check(Tab(browser))

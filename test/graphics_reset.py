@@ -1,6 +1,6 @@
 #!/usr/bin/env python3
 """The whole picture comes back after the browser's graphics are reset, as a driver's can be."""
-from chromium import elements, open_tab
+from chromium import elements, run_checks
 from playing import FIRST_ANSWER, ink, ink_all, visit
 
 GPU = [
@@ -32,31 +32,29 @@ def reset_graphics(tab, while_lost=""):
     tab.wait_for(f"restored.size == {elements('canvas')}.length")
 
 
-def the_stream_and_the_valley_come_back():
-    with open_tab(*GPU) as tab:
-        visit(tab, "?reach=ford&survey=1")
-        banks, _, valley, _ = tab.evaluate(PICTURES)
-        assert any(banks) and any(valley)
-        reset_graphics(tab)
-        tab.click("#cell-A1")
-        after = tab.evaluate(PICTURES)
-        assert is_same(after[0], banks), "the stream is missing"
-        assert is_same(after[2], valley), "the valley is missing"
+def the_stream_and_the_valley_come_back(tab):
+    visit(tab, "?reach=ford&survey=1")
+    banks, _, valley, _ = tab.evaluate(PICTURES)
+    assert any(banks) and any(valley)
+    reset_graphics(tab)
+    tab.click("#cell-A1")
+    after = tab.evaluate(PICTURES)
+    assert is_same(after[0], banks), "the stream is missing"
+    assert is_same(after[2], valley), "the valley is missing"
 
 
-def every_canvas_comes_back_unasked_each_time():
-    with open_tab(*GPU) as tab:
-        visit(tab, "?reach=spring&survey=1")
-        ink_all(tab, FIRST_ANSWER)
-        tab.click("#cell-B2")  # This is where it opens.
-        finale = tab.evaluate(PICTURES)
-        tab.click("[aria-label=Finished] .primary")
-        beck = tab.evaluate(PICTURES)
-        for while_lost, before in [("", beck), ("history.back()", finale)]:
-            reset_graphics(tab, while_lost)
-            is_back = list(map(is_same, tab.evaluate(PICTURES), before))
-            assert all(is_back), f"which canvases are as they were: {is_back}"
-        expect_no_scenery_painted_in_play(tab)
+def every_canvas_comes_back_unasked_each_time(tab):
+    visit(tab, "?reach=spring&survey=1")
+    ink_all(tab, FIRST_ANSWER)
+    tab.click("#cell-B2")  # This is where it opens.
+    finale = tab.evaluate(PICTURES)
+    tab.click("[aria-label=Finished] .primary")
+    beck = tab.evaluate(PICTURES)
+    for while_lost, before in [("", beck), ("history.back()", finale)]:
+        reset_graphics(tab, while_lost)
+        is_back = list(map(is_same, tab.evaluate(PICTURES), before))
+        assert all(is_back), f"which canvases are as they were: {is_back}"
+    expect_no_scenery_painted_in_play(tab)
 
 
 def expect_no_scenery_painted_in_play(tab):
@@ -74,10 +72,9 @@ def expect_no_scenery_painted_in_play(tab):
     assert tab.evaluate("[...wiped].sort()") == ["plan", "section"]
 
 
-def main():
-    the_stream_and_the_valley_come_back()
-    every_canvas_comes_back_unasked_each_time()
-
-
 if __name__ == "__main__":
-    main()
+    run_checks(
+        the_stream_and_the_valley_come_back,
+        every_canvas_comes_back_unasked_each_time,
+        flags=GPU,
+    )

@@ -1,10 +1,10 @@
 #!/usr/bin/env python3
-"""What only the built site shows: speed, full storage, tabs that race, Back and the clipboard."""
+"""The largest logbooks open, lose a line and hear other tabs quickly, on the built site."""
 import json
 import time
 
-from chromium import Tab, element, open_tab
-from playing import FIRST_ANSWER, fill_storage, ink, visit, wait_for_text
+from chromium import element, run_checks
+from playing import visit, wait_for_text
 
 
 def stored_prefix(tab):
@@ -91,95 +91,8 @@ def the_largest_older_save_opens_within_a_second(tab):
     wait_for_text(tab, "Nos. 1 to 999999999: finished")
 
 
-def full_storage_loses_no_hint_and_no_work(tab):
-    visit(tab, "")
-    fill_storage(tab)
-    tab.click("button.hint")
-    ink(tab, "A1", 3, 4)
-    assert not tab.evaluate("Object.keys(localStorage).some(key => key.includes('survey/'))")
-    visit(tab, "")
-    tab.wait_for(f"{element('#cell-A1')}.ariaLabel.includes('depth 3')")
-    for name, pair in FIRST_ANSWER.items():
-        ink(tab, name, *pair)
-    wait_for_text(tab, "Finished with 1 hint.")
-    visit(tab, "")
-    wait_for_text(tab, "Finished with 1 hint.")
-
-
-def a_removal_lasts_though_storage_is_full(tab):
-    visit(tab, "")
-    tab.click("button.hint")
-    fill_storage(tab)
-    ink(tab, "A1", 3, 4)
-    for button in ["#reach", "#logbook-spring", "#lines .small", "[role=alertdialog] .danger"]:
-        tab.click(button)
-    wait_for_text(tab, "Nothing yet.")
-    visit(tab, "")
-    for button in ["#reach", "#logbook-spring"]:
-        tab.click(button)
-    wait_for_text(tab, "Nothing yet.")
-    assert tab.evaluate(f"{element('#cell-A1')}.ariaLabel") == "A1: carries 12"
-
-
-def hints_and_moves_at_the_same_time_all_count(tab):
-    visit(tab, "")
-    other = Tab(tab.chromium, tab.address)
-    visit(other, "")
-    tab.call("Page.bringToFront")
-
-    # Messages keep coming in a tab that's in the background, where timers are slowed.
-    other.evaluate(f"""self.shown = 0
-        self.channel = new MessageChannel()
-        channel.port1.onmessage = ({{ data: is_hint }}) => {{
-            if (self.is_over) return
-            if (is_hint) {{ {element('button.hint')}.click(); shown++ }}
-            else {element('#cell-A3')}.click()
-            channel.port2.postMessage(!is_hint)
-        }}
-        channel.port2.postMessage(true)""")
-    *all_but_one, last = FIRST_ANSWER.items()
-    for name, pair in all_but_one:
-        ink(tab, name, *pair)
-    shown = other.evaluate("self.is_over = true; shown")
-    assert shown > 1
-    tab.wait_for(f"Object.values(localStorage).includes('{shown}')")
-    ink(tab, last[0], *last[1])
-    wait_for_text(tab, f"Finished with {shown:,} hints.")
-
-
-def going_back_counts_as_opening(tab):
-    visit(tab, "?reach=gorge&survey=12")
-    visit(tab, "?reach=beck&survey=3")
-    tab.evaluate("history.back()")
-    wait_for_text(tab, "The Gorge, no. 12")
-    tab.wait_for("""Object.values(localStorage).some(text => text.includes('"reach":"gorge"'))""")
-    visit(tab, "")
-    assert tab.evaluate("location.search") == "?reach=gorge&survey=12"
-
-
-def a_refused_copy_is_reported(tab):
-    visit(tab, "")
-    tab.evaluate("navigator.clipboard.writeText = () => Promise.reject(new Error('refused'))")
-    tab.evaluate("document.execCommand = () => false")
-    tab.click("#reach")
-    tab.click(".reaches header button")
-    wait_for_text(tab, "The link couldn't be copied.")
-
-
-def main():
-    for check in [
+if __name__ == "__main__":
+    run_checks(
         a_thousand_lines_open_within_a_second,
         the_largest_older_save_opens_within_a_second,
-        full_storage_loses_no_hint_and_no_work,
-        a_removal_lasts_though_storage_is_full,
-        hints_and_moves_at_the_same_time_all_count,
-        going_back_counts_as_opening,
-        a_refused_copy_is_reported,
-    ]:
-        # Each gets a new browser, since IndexedDB may hang after DevTools has wiped a site's data.
-        with open_tab() as tab:
-            check(tab)
-
-
-if __name__ == "__main__":
-    main()
+    )

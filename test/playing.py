@@ -11,7 +11,7 @@ def begin_visit(tab, query):
     # While something is on its way to the disk, the page would ask before it's left.
     tab.wait_for("dispatchEvent(new Event('beforeunload', { cancelable: true }))")
     tab.evaluate("self.is_left = true")
-    tab.call("Page.navigate", url=f"{tab.address}/{query}")
+    tab.call("Page.navigate", url=f"{tab.browser.address}/{query}")
     tab.wait_for(f"!self.is_left && location.search && !!{element('#cells button')}")
 
 

@@ -5,7 +5,7 @@ This drives the built site, where a scroll bar takes its share of the width.
 """
 import json
 
-from chromium import element, elements, open_tab
+from chromium import element, elements, run_checks
 from playing import FIRST_ANSWER, ink_all, refuse, shows, visit, wait_for_text
 
 # These lie on each side of the sizes where the layout changes.
@@ -82,15 +82,9 @@ def the_notice_can_be_dismissed(tab):
     expect_in_reach(tab, "button:not(main button)")
 
 
-def main():
-    for check in [
+if __name__ == "__main__":
+    run_checks(
         every_reach_can_be_played_and_finished,
         every_dialog_can_be_answered,
         the_notice_can_be_dismissed,
-    ]:
-        with open_tab() as tab:
-            check(tab)
-
-
-if __name__ == "__main__":
-    main()
+    )
