@@ -3,22 +3,26 @@
 import browser
 import ./clicks
 import ./crossing
-import ./drawing/banks { Stream, draw_banks }
 import ./drawing/pen { Frame }
 import ./drawing/plan { draw_plan, draw_walker, stream_of }
 import ./frames { next_moment }
 import ./game
 import ./rules/grid { spots }
+import ./scenery { scenery }
 import ./wording { cell_name, describe_cell, describe_row }
 
+live stream = stream_of(game.book.survey)
+
 pub view Board() {
+  live banks = scenery(:banks(@stream))
+
   <section
     class="board picture"
     aria-label="The river from above"
     style.--rows={game.reach.rows}
     style.--columns={game.reach.columns}
   >
-    <canvas aria-hidden="true" on.mount={await paint_banks(element)}></canvas>
+    <canvas aria-hidden="true" on.mount={await @banks.keep_painted(element, measure)}></canvas>
     <canvas id="plan" aria-hidden="true" on.mount={await paint_plan(element)}></canvas>
     <div id="cells">
       for spot in spots(game.book.survey.clues) key cell_name(spot) {
@@ -39,7 +43,7 @@ pub view Board() {
   </section>
 }
 
-fn measure(canvas: HTMLCanvasElement, stream: Stream) -> Frame? {
+fn measure(canvas: HTMLCanvasElement) -> Frame? {
   outer = canvas.get_bounding_client_rect()
   cells = document.element("div#cells").get_bounding_client_rect()
   if cells.width <= 0.0 { return none }
@@ -48,34 +52,18 @@ fn measure(canvas: HTMLCanvasElement, stream: Stream) -> Frame? {
     height: outer.height,
     x: cells.x - outer.x,
     y: cells.y - outer.y,
-    scale: cells.width / stream.width,
+    scale: cells.width / @stream.width,
     pixel_ratio: window.device_pixel_ratio,
-  }
-}
-
-// What the banks were last painted for, unless a reset of the browser's graphics has wiped them.
-var painted: (Frame, Stream)? = none
-
-fn paint_banks(canvas: HTMLCanvasElement) {
-  canvas.on_contextrestored(_ => @painted = none)
-  @painted = none
-  loop {
-    _ = await Window.next_frame()
-    stream = stream_of(game.book.survey)
-    frame = measure(canvas, stream) else continue
-    if @painted == (frame, stream) { continue }
-    draw_banks(frame.begin(canvas) else return, frame.area(), stream)
-    @painted = (frame, stream)
   }
 }
 
 fn paint_plan(canvas: HTMLCanvasElement) {
   loop {
     seconds = await next_moment(crossing.bird is not none)
-    frame = measure(canvas, stream_of(game.book.survey)) else continue
+    frame = measure(canvas) else continue
     pen = frame.begin(canvas) else return
     selected = if crossing.bird is none { some(game.selected) } else { none }
     draw_plan(pen, frame.area(), game.book, selected, seconds)
-    if crossing.bird is some(bird) { draw_walker(pen, stream_of(game.book.survey), bird, seconds) }
+    if crossing.bird is some(bird) { draw_walker(pen, @stream, bird, seconds) }
   }
 }

@@ -6,9 +6,9 @@ import ./drawing/pen { Frame, cell_size }
 import ./drawing/plan { stream_of }
 import ./drawing/profile { Profile, bank_top, ease }
 import ./drawing/section { Section, caption_height }
-import ./drawing/valley { draw_valley }
 import ./frames { next_moment }
 import ./game
+import ./scenery { scenery }
 import ./wording
 
 const bank_width = 100.0
@@ -19,8 +19,10 @@ live row = crossing.bird?.row else game.selected.row
 live column = crossing.bird?.column() else game.selected.column
 
 pub view Cutaway() {
+  live valley = scenery(:valley(@width))
+
   <figure class="picture" aria-label="Cross section">
-    <canvas aria-hidden="true" on.mount={await paint_valley(element)}></canvas>
+    <canvas aria-hidden="true" on.mount={await @valley.keep_painted(element, measure)}></canvas>
     <canvas id="section" aria-hidden="true" on.mount={await paint_section(element)}></canvas>
     <figcaption>{wording.equation(game.book, @row)}</figcaption>
   </figure>
@@ -38,21 +40,6 @@ fn measure(canvas: HTMLCanvasElement) -> Frame? {
     y: outer.height * 0.42,
     scale,
     pixel_ratio: window.device_pixel_ratio,
-  }
-}
-
-// What the valley was last painted for, unless a reset of the browser's graphics has wiped it.
-var painted: Frame? = none
-
-fn paint_valley(canvas: HTMLCanvasElement) {
-  canvas.on_contextrestored(_ => @painted = none)
-  @painted = none
-  loop {
-    _ = await Window.next_frame()
-    frame = measure(canvas) else continue
-    if @painted == frame { continue }
-    draw_valley(frame.begin(canvas) else return, frame.area(), @width)
-    @painted = frame
   }
 }
 
