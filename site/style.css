@@ -5,11 +5,19 @@
 :root {
   --font-heading: "Iowan Old Style", Palatino, Georgia, "Times New Roman", serif;
   --secondary: light-dark(#f6e9c8, #221f18);
+  --picture-radius: 14px;
+  --paper-edge: #ddd1b3;
+  --shallows: #d9efea;
+
+  /* The canvases have these too, by the same names, in src/drawing/pen.stet. */
   --ink: #17303a;
   --paper: #fffaf0;
+  --gold: #ffc933;
   --depth-tint: #ffe08a;
   --speed-tint: #ffc9c2;
-  --picture-radius: 14px;
+  --grass: #5b7c43;
+  --water: #5fb3ae;
+  --sky: #bfe0e4;
 }
 
 body, main { background: #f1e9d6; color: var(--ink) }
@@ -39,7 +47,7 @@ main > header {
 }
 
 main > header > button { flex: none }
-#reach { background: var(--paper); box-shadow: inset 0 0 0 1px #ddd1b3 }
+#reach { background: var(--paper); box-shadow: inset 0 0 0 1px var(--paper-edge) }
 
 hgroup { display: block; margin-inline-end: auto }
 hgroup p { margin: 0; color: #4d5c5c; font-size: 0.875rem }
@@ -55,7 +63,7 @@ dialog h2 { font: italic 700 1.5rem var(--font-heading) }
 .sheet {
   grid-area: sheet;
   padding: 8px 16px 14px;
-  border: 1px solid #ddd1b3;
+  border: 1px solid var(--paper-edge);
   border-radius: var(--picture-radius);
   background: var(--paper);
 }
@@ -87,7 +95,10 @@ dialog h2 { font: italic 700 1.5rem var(--font-heading) }
 }
 
 /* On a sideways phone the board has the window's whole height, and the header moves over the table.
-   A narrower window has no room for a board beside the table, so it keeps to one column. */
+   A narrower window has no room for a board beside the table, so it keeps to one column.
+
+   A media query can't be named, so every view's rules for this layout are here. Their own sheets come
+   later, so each selector needs one more part than the one that it overrides. */
 @media (orientation: landscape) and (min-width: 560px) and (max-width: 1000px) and (max-height: 500px) {
   main {
     grid-template:
@@ -117,4 +128,36 @@ dialog h2 { font: italic 700 1.5rem var(--font-heading) }
   hgroup { max-height: 100%; overflow: hidden }
   h1 { padding-inline: 4px; font-size: 0.95rem; line-height: 1.1 }
   .sheet { padding: 2px 6px 6px }
+
+  figure figcaption { top: 4px; padding: 1px 10px; font-size: 0.8rem }
+
+  /* The table has room for its rows first, and the words have the rest. */
+  main .desk {
+    --table-height: clamp(210px, 100dvh - 142px, 290px);
+    grid-template: minmax(0, 1fr) auto / minmax(0, 1fr) auto;
+    gap: 2px 6px;
+  }
+
+  .desk .advice { gap: 8px; height: auto; padding-bottom: 0 }
+  .desk h2 { width: 2.1rem; height: 2.1rem; margin: 0; font-size: 0.85rem }
+  .desk p { margin: 0; font-size: 0.78rem; line-height: 1.2 }
+  .desk .advice button { padding-inline: 8px; font-size: 0.8rem }
+  .desk .pairs { gap: 2px; font-size: calc(1.3rem - var(--limit) * 0.06rem) }
+  .desk .tools { flex-direction: column; gap: 2px; width: 5.4rem; padding-top: 2px }
+
+  .desk .tools button {
+    flex: 1;
+    flex-direction: row;
+    gap: 4px;
+    height: auto;
+    min-height: 0;
+    padding: 0 5px;
+    font-size: 0.72rem;
+  }
+
+  .finale.sheet { gap: 4px; padding: 6px 8px 8px }
+  .finale h2 { margin: 0; font-size: 1.1rem }
+  .finale p { margin: 0; font-size: 0.78rem; line-height: 1.2 }
+  .finale .row { --gap: 4px }
+  .finale button { height: 32px; min-height: 0; padding-inline: 8px; font-size: 0.8rem }
 }

@@ -1,4 +1,4 @@
-.board { grid-area: board; container-type: size; background: #5b7c43 }
+.board { grid-area: board; container-type: size; background: var(--grass) }
 
 /* This leaves room for the posts on the left, the gauges on the right and the sign above. */
 #cells {

@@ -1,4 +1,6 @@
-figure { grid-area: section; margin: 0; background: #bfe0e4 }
+/* style.css resizes these for a sideways phone. */
+
+figure { grid-area: section; margin: 0; background: var(--sky) }
 
 figcaption {
   position: absolute;
@@ -13,8 +15,4 @@ figcaption {
   font-size: 1rem;
   font-weight: 700;
   white-space: nowrap;
-}
-
-@media (orientation: landscape) and (min-width: 560px) and (max-width: 1000px) and (max-height: 500px) {
-  figcaption { top: 4px; padding: 1px 10px; font-size: 0.8rem }
 }

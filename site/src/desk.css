@@ -1,3 +1,5 @@
+/* style.css resizes these for a sideways phone. */
+
 .desk {
   --table-height: clamp(256px, 37dvh, 360px);
   display: grid;
@@ -22,7 +24,7 @@ h2 {
   place-content: center;
   width: 2.9rem;
   height: 2.9rem;
-  border: 3px solid #ffc933;
+  border: 3px solid var(--gold);
   border-radius: 8px;
   font: 700 1.1rem var(--font-sans);
 }
@@ -52,29 +54,4 @@ p { flex: 1; max-height: 100%; overflow-y: auto; font-size: 0.95rem; line-height
   .tools { flex-direction: row; gap: 2px; width: auto; padding-top: 2px }
   .tools button { flex: 1; flex-direction: column; gap: 1px; height: auto; padding: 4px 0; font-size: 0.72rem }
   .hint { margin-top: 0 }
-}
-
-/* The table has room for its rows first, and the words have the rest. */
-@media (orientation: landscape) and (min-width: 560px) and (max-width: 1000px) and (max-height: 500px) {
-  .desk {
-    --table-height: clamp(210px, 100dvh - 142px, 290px);
-    grid-template: minmax(0, 1fr) auto / minmax(0, 1fr) auto;
-    gap: 2px 6px;
-  }
-
-  .advice { gap: 8px; height: auto; padding-bottom: 0 }
-  h2 { width: 2.1rem; height: 2.1rem; margin: 0; font-size: 0.85rem }
-  p { margin: 0; font-size: 0.78rem; line-height: 1.2 }
-  .advice button { padding-inline: 8px; font-size: 0.8rem }
-  .tools { flex-direction: column; gap: 2px; width: 5.4rem; padding-top: 2px }
-
-  .tools button {
-    flex: 1;
-    flex-direction: row;
-    gap: 4px;
-    height: auto;
-    min-height: 0;
-    padding: 0 5px;
-    font-size: 0.72rem;
-  }
 }

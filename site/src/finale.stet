@@ -8,7 +8,7 @@ import ./travel
 import ./wording { aid, broken_link }
 
 pub view Finale() {
-  <section class="sheet" aria-label="Finished">
+  <section class="finale sheet" aria-label="Finished">
     <h2 tabindex="-1" autofocus>"{game.reach.title} is surveyed"</h2>
     <p>
       "All {game.reach.rows} cross sections carry exactly {game.book.survey.flow}, and the bed is gentle enough for a dipper to walk."

@@ -13,7 +13,7 @@ li button { flex: none; min-height: 2.5rem }
 li .plain { flex: 1; min-width: 0; padding: 6px 10px; border-radius: 8px; text-align: start }
 
 li .plain:hover,
-li .plain[aria-current="true"] { background: #d9efea }
+li .plain[aria-current="true"] { background: var(--shallows) }
 
 @media (max-height: 500px) {
   .logbook[open] { gap: 6px; padding-block: 12px }

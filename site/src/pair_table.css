@@ -1,3 +1,5 @@
+/* style.css resizes these for a sideways phone. */
+
 .pair-table {
   display: grid;
   grid-template: ". speed" auto "depth pairs" 1fr / auto 1fr;
@@ -45,15 +47,11 @@
 .pairs .speed { background: var(--speed-tint) }
 .pairs .known { box-shadow: inset 0 0 0 2px var(--ink) }
 
-.pairs .pair { background: #d9efea; border: 1px solid #6aaaa5 }
+.pairs .pair { background: var(--shallows); border: 1px solid #6aaaa5 }
 .pairs .pair:disabled { background: #f6f0e2; border-color: transparent; color: #958e7c; font-weight: 400 }
 .pairs .pair.pencilled { background: white; border: 2px dashed var(--ink); font-style: italic }
 .pairs .pair.inked { background: var(--ink); border-color: var(--ink); color: white; font-weight: 700 }
 
 @media (hover: hover) {
   .pairs button:enabled:hover { box-shadow: 0 0 0 2px var(--primary) }
-}
-
-@media (orientation: landscape) and (min-width: 560px) and (max-width: 1000px) and (max-height: 500px) {
-  .pairs { gap: 2px; font-size: calc(1.3rem - var(--limit) * 0.06rem) }
 }

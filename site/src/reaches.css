@@ -24,7 +24,7 @@ li::before {
   width: calc(var(--width) * 4px - 6px);
   height: calc(100% + 12px);
   border-radius: 12px;
-  background: #5fb3ae;
+  background: var(--water);
 }
 
 li::after {
@@ -35,7 +35,7 @@ li::after {
   background: var(--paper);
 }
 
-li.surveyed::after { background: #ffc933 }
+li.surveyed::after { background: var(--gold) }
 
 li .plain {
   flex: 1;
@@ -51,7 +51,7 @@ li .plain {
 }
 
 li .plain:hover,
-li .plain[aria-current="true"] { background: #d9efea }
+li .plain[aria-current="true"] { background: var(--shallows) }
 
 strong { font: 700 1.15rem var(--font-heading) }
 .blurb { min-width: 65%; font-size: 0.9rem }

@@ -1,7 +1,7 @@
 // The scenery around the survey, seen from above. It never moves, so it has a canvas of its own.
 import browser
 import math { tau }
-import ./pen { Area, Pen, blend, fill, line, noise, oval, trace }
+import ./pen { Area, Pen, blend, fill, grass, line, noise, oval, trace, water }
 
 // The surveyed part of the stream runs straight, from the origin to this corner.
 pub data Stream { width: F64, length: F64 }
@@ -18,12 +18,10 @@ fn Stream.distance(self, x: F64, y: F64) -> F64 {
 }
 
 pub fn draw_banks(pen: Pen, area: Area, stream: Stream) {
-  pen.fill_style = "#5b7c43"
+  pen.fill_style = grass
   pen.fill_rect(area.left, area.top, area.right - area.left, area.bottom - area.top)
   scatter(area, 46.0, (x, y, seed) => draw_turf(pen, x, y, seed))
-  for (margin, color) in [
-    (44.0, "#4a6638"), (36.0, "#bfb08a"), (16.0, "#a4d2c0"), (7.0, "#5fb3ae"),
-  ] {
+  for (margin, color) in [(44.0, "#4a6638"), (36.0, "#bfb08a"), (16.0, "#a4d2c0"), (7.0, water)] {
     trace_shores(pen, area, stream, margin)
     fill(pen, color)
   }

@@ -2,16 +2,13 @@
 import browser
 import math { pi, tau }
 import ./pen {
-  Pen, blend, fill, fraction, ink, line, noise, oval, paper, stroke, trace_blob, trace_box, write,
+  Pen, blend, depth_tint, fill, fraction, ink, line, noise, oval, paper, speed_tint, stroke,
+  trace_blob, trace_box, write,
 }
 import ../rules/notebook { Entry, Reading }
 import ../rules/river { Pair }
 import ../rules/survey { Clue }
 import ../wording
-
-// style.css has these too, for the table of pairs.
-const depth_tint = "#ffe08a"
-const speed_tint = "#ffc9c2"
 
 const graphite = "#44565c"
 

@@ -9,6 +9,7 @@ pub type Gait = standing | singing | walking | swimming
 pub data Pose { x: F64, y: F64, facing: F64 = 1.0, tilt: F64 = 0.0, gait: Gait = :standing }
 
 const plumage = "#38363c"
+const leg_color = "#54402f"
 
 pub fn draw_dipper(pen: Pen, pose: Pose, seconds: F64) {
   pen.save()
@@ -41,8 +42,8 @@ fn draw_legs(pen: Pen, gait: Gait, seconds: F64) {
       :swimming => (side * 2.0 - 12.0, -4.0)
     }
 
-    line(pen, "#54402f", 1.8, [(side * 2.0, -14.0), (x / 2.0 - 3.0, -8.0), (x, y)])
-    line(pen, "#54402f", 1.6, [(x - 3.0, y), (x + 5.0, y)])
+    line(pen, leg_color, 1.8, [(side * 2.0, -14.0), (x / 2.0 - 3.0, -8.0), (x, y)])
+    line(pen, leg_color, 1.6, [(x - 3.0, y), (x + 5.0, y)])
   }
 }
 

@@ -7,10 +7,17 @@ pub type Pen = CanvasRenderingContext2D
 
 pub const cell_size = 100.0
 
+// style.css has these too, by the same names.
 pub const ink = "#17303a"
 pub const paper = "#fffaf0"
-pub const alarm = "#d63a26"
 pub const gold = "#ffc933"
+pub const depth_tint = "#ffe08a"
+pub const speed_tint = "#ffc9c2"
+pub const grass = "#5b7c43"
+pub const water = "#5fb3ae"
+pub const sky = "#bfe0e4"
+
+pub const alarm = "#d63a26"
 
 const figures = "'Avenir Next', 'Segoe UI', Helvetica, Arial, sans-serif"
 

@@ -15,6 +15,8 @@ import ../rules/notebook { Notebook }
 import ../rules/survey { Survey }
 import ../wording
 
+const shadow = "#1c241655"
+
 pub fn stream_of(survey: Survey) -> Stream {
   Stream {
     width: F64(survey.clues[0].size) * cell_size,
@@ -105,7 +107,7 @@ fn draw_ledge(pen: Pen, a: Spot, b: Spot) {
 }
 
 fn draw_post(pen: Pen, row: Int) {
-  oval(pen, "#1c241655", -20.0, middle(row) + 2.0, 14.0, 14.0)
+  oval(pen, shadow, -20.0, middle(row) + 2.0, 14.0, 14.0)
   oval(pen, "#6b4a2f", -21.0, middle(row), 14.0, 14.0)
   oval(pen, "#e6c995", -21.0, middle(row), 11.5, 11.5)
   write(pen, wording.row_letter(row), "#4a3019", -21.0, middle(row), 15.0)
@@ -120,7 +122,7 @@ table gauge_colors(balance: Balance) -> (Str, Str) {
 fn draw_gauge(pen: Pen, count: Tally, flow: Int, x: F64, y: F64) {
   (face, color) = gauge_colors(count.balance)
   trace_box(pen, x + 1.0, y + 2.5, 66.0, 66.0, 9.0)
-  fill(pen, "#1c241655")
+  fill(pen, shadow)
   trace_box(pen, x, y, 64.0, 64.0, 8.0)
   fill(pen, face)
   stroke(pen, paper, 1.5)

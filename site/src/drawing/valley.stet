@@ -1,10 +1,10 @@
 // The view upstream, behind the cross section. It never moves, so it has a canvas of its own.
 import browser
-import ./pen { Area, Pen, blend, fill, fill_fading, line, noise, oval, trace }
+import ./pen { Area, Pen, blend, fill, fill_fading, line, noise, oval, sky, trace }
 
 pub fn draw_valley(pen: Pen, area: Area, width: F64) {
   trace(pen, [(area.left, area.top), (area.right, area.top), (area.right, 0.0), (area.left, 0.0)])
-  fill_fading(pen, area.top, area.top * 0.3, ["#bfe0e4", "#fdf2d0"])
+  fill_fading(pen, area.top, area.top * 0.3, [sky, "#fdf2d0"])
   for size in [46.0, 32.0, 20.0, 19.0] {
     oval(pen, "#fffbe677", width * 0.72, area.top * 0.76, size, size)
   }
