@@ -1,17 +1,19 @@
 // The dialog that lists a reach's surveys, opens any of them, and removes those in progress.
 import widgets/dialog
 import ./game
-import ./rules/logbook { Logbook }
+import ./logbooks { logbooks }
 import ./rules/place { Number, Place, read_number }
 import ./rules/reach { Reach }
+import ./rules/record { Record }
 import ./saves/readiness
 import ./saves/records
 import ./wording { describe_line }
 
-pub view LogbookDialog(reach: Reach, edit logbook: Logbook, on.open: Number, on.close) {
+pub view LogbookDialog(reach: Reach, shelf: logbooks, on.open: Number, on.close) {
   var typed = ""
   var is_refused = false
   var not_removed: Number? = none
+  live logbook = shelf.of(reach)
   live lines = @logbook.lines()
 
   // On a phone, the focus in the box would bring the keyboard up over the lines.
@@ -26,24 +28,22 @@ pub view LogbookDialog(reach: Reach, edit logbook: Logbook, on.open: Number, on.
 
     if not readiness.is_ready() { return }
     @not_removed = none
-    place = Place { reach, number }
-    asked_about = records.read_record(place)
-    is_sure = await dialog.confirm(
-      "Remove no. {number} from the logbook?",
-      detail: "All that you’ve written in it will be rubbed out for good.",
-      accept: "Remove it",
-      is_destructive: true,
-    )
+    asked_about = records.read_record(Place { reach, number })
+    if await is_sure_to_remove(number) { remove(number, asked_about) } else { leave(number) }
+  }
 
+  fn remove(number: Number, asked_about: Record) {
     // Back may have brought the page out of the browser's cache with the question still open.
-    if is_sure and readiness.is_ready() {
-      records.remove(place, asked_about)
-      @logbook = records.read_logbook(reach)
-      if @logbook.standing(number) != :untouched { @not_removed = number }
+    if readiness.is_ready() and not shelf.remove(Place { reach, number }, asked_about) {
+      @not_removed = number
     }
 
-    // After a no, the focus goes back to Remove, unless another tab has taken that away.
-    if is_sure or @logbook.standing(number) != :in_progress { focus_near(number) }
+    focus_near(number)
+  }
+
+  // After a no, the focus goes back to Remove, unless another tab has taken that away.
+  fn leave(number: Number) {
+    if @logbook.standing(number) != :in_progress { focus_near(number) }
   }
 
   // Goes to this survey's line or the next, or else the one before, or else where it began.
@@ -112,4 +112,13 @@ pub view LogbookDialog(reach: Reach, edit logbook: Logbook, on.open: Number, on.
       </ul>
     }
   </dialog.Dialog>
+}
+
+fn is_sure_to_remove(number: Number) -> Bool {
+  await dialog.confirm(
+    "Remove no. {number} from the logbook?",
+    detail: "All that you’ve written in it will be rubbed out for good.",
+    accept: "Remove it",
+    is_destructive: true,
+  )
 }

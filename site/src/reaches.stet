@@ -5,11 +5,9 @@ import widgets/dialog
 import ./address
 import ./game
 import ./logbook_dialog { LogbookDialog }
-import ./rules/logbook { Logbook }
+import ./logbooks { logbooks }
 import ./rules/place { Place }
 import ./rules/reach { Reach }
-import ./saves/news
-import ./saves/records
 import ./travel
 
 table blurb(reach: Reach) -> Str {
@@ -22,16 +20,8 @@ table blurb(reach: Reach) -> Str {
 }
 
 pub view ReachDialog(on.close) {
-  var logbooks = List<Logbook>()
+  live shelf = logbooks()
   var reading: Reach? = none
-
-  task read_logbooks {
-    restart on news.count, game.record
-
-    // This reads every record, so a burst of news is let pass first.
-    if not @logbooks.is_empty() { await sleep(50ms) }
-    @logbooks = Reach.all.map(reach => records.read_logbook(reach))
-  }
 
   <dialog.Dialog class="reaches" aria-label="Choose a reach" on.close={on.close()}>
     <header>
@@ -40,7 +30,7 @@ pub view ReachDialog(on.close) {
     </header>
     <ol>
       for reach in Reach.all {
-        finished = @logbooks.get(Int(reach))?.finished_count() else 0
+        finished = @shelf.of(reach).finished_count()
         <li class.surveyed={finished > 0} style.--width={reach.rows}>
           <button
             id="reach-{reach.name}"
@@ -68,11 +58,10 @@ pub view ReachDialog(on.close) {
     </ol>
     <footer><button on.click={on.close()}>"Close"</button></footer>
   </dialog.Dialog>
-  if @reading is some(reach) and Int(reach) < @logbooks.size {
-    // allow(old-index): the logbooks are always in the order of the reaches.
+  if @reading is some(reach) {
     <LogbookDialog
       reach={reach}
-      logbook={edit @logbooks[Int(reach)]}
+      shelf={@shelf}
       on.close={@reading = none}
       on.open={
         open_from_logbook(Place { reach, number: value })
