@@ -13,7 +13,7 @@ pub view Finale() {
     <p>
       "All {game.reach.rows} cross sections carry exactly {game.book.survey.flow}, and the bed is gentle enough for a dipper to walk."
     </p>
-    if game.record.standing() is :finished(some(hints)) {
+    if game.record.standing() is some(:finished(some(hints))) {
       <p id="aid">"Finished {aid(hints)}."</p>
     }
     if game.aside is some(:broken_link) { <p role="status">{broken_link}</p> }

@@ -30,6 +30,6 @@ pub helper logbooks() {
   pub fn remove(place: Place, seen: Record) -> Bool {
     records.remove(place, seen)
     read_one(place.reach)
-    of(place.reach).standing(place.number) == :untouched
+    of(place.reach).standing(place.number) is none
   }
 }

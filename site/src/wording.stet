@@ -22,7 +22,7 @@ pub fn describe_line(line: Line) -> Text {
   }
 
   match line.standing {
-    :untouched | :in_progress => "{numbers}: in progress"
+    :in_progress => "{numbers}: in progress"
     :finished(some(hints)) => "{numbers}: finished {aid(hints)}"
     :finished(none) => "{numbers}: finished"
   }

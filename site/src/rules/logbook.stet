@@ -5,25 +5,27 @@ import ./record { Standing }
 pub type Count = Int where 0 <= it <= last_number
 
 // An older save had finished the first `older_count` surveys, which may be too many to list.
-// `standings` has those that have anything saved of their own.
+// `standings` has those whose own record gives them a line.
 pub data Logbook { older_count: Count, standings: Map<Number, Standing> }
 
-pub fn Logbook.standing(self, number: Number) -> Standing {
+// This is none for a survey that's on no line.
+pub fn Logbook.standing(self, number: Number) -> Standing? {
   // The older save's surveys are all finished, and a survey's own finish comes first.
-  claim if number <= @older_count { result is :finished(_) }
+  claim if number <= @older_count { result is some(:finished(_)) }
   claim if @standings.get(number) is some(own) and (own is :finished(_) or number > @older_count) {
     result == own
   }
 
   claim if not @standings.has(number) {
-    result == if number <= @older_count { :finished(none) } else { :untouched }
+    if number <= @older_count { result == :finished(none) } else { result is none }
   }
 
-  own: Standing = @standings.get(number) else :untouched
-  if number <= @older_count and own is not :finished(_) { :finished(none) } else { own }
+  own = @standings.get(number)
+  if number <= @older_count and own is not some(:finished(_)) { return :finished(none) }
+  own
 }
 
-fn Logbook.is_finished(self, number: Number) -> Bool { @standing(number) is :finished(_) }
+fn Logbook.is_finished(self, number: Number) -> Bool { @standing(number) is some(:finished(_)) }
 
 pub fn Logbook.finished_count(self) -> Int {
   @older_count + @standings.count((number, it) => number > @older_count and it is :finished(_))
@@ -70,7 +72,6 @@ pub data Line { first: Number, last: Number, standing: Standing }
 // Each line is true of all its surveys, and only those that read just "finished" share one.
 spec fn Logbook.bears_out(self, line: Line) -> Bool {
   line.first <= line.last
-    and line.standing != :untouched
     and (line.first == line.last or line.standing == :finished(none))
     and every number: Number {
       if line.first <= number <= line.last { @standing(number) == line.standing }
@@ -86,7 +87,7 @@ spec fn Logbook.is_listed_by(self, lines: [Line], end: Int) -> Bool {
       above.last < below.first and not (are_alike and above.last + 1 == below.first)
     })
     and every number: Number {
-      if number <= end and @standing(number) != :untouched {
+      if number <= end and @standing(number) is not none {
         any line in lines { line.first <= number <= line.last }
       }
     }
@@ -103,7 +104,10 @@ pub fn Logbook.lines(self) -> List<Line> {
     invariant listed == if at == 0 { 0 } else { numbers[at - 1] }
 
     @list_older(edit lines, listed, number - 1)
-    @add_line(edit lines, Line { first: number, last: number, standing: @standing(number) })
+    if @standing(number) is some(standing) {
+      @add_line(edit lines, Line { first: number, last: number, standing })
+    }
+
     listed = number
   }
 
@@ -129,10 +133,8 @@ fn Logbook.list_older(self, edit lines: List<Line>, listed: Count, end: Count) {
 fn Logbook.add_line(self, edit lines: List<Line>, line: Line) {
   proved require @is_listed_by(lines, line.first - 1)
   proved require @bears_out(line)
-    or (line.first == line.last and @standing(line.first) == line.standing)
   claim @is_listed_by(lines, line.last)
 
-  if line.standing == :untouched { return }
   if lines.last() is some(previous) and can_share(previous, line) {
     lines[lines.size - 1].last = line.last
   } else {

@@ -1,25 +1,31 @@
 // Numbers from a short stretch, so that generated surveys are often next to each other.
 type Early = Int where 1 <= it <= 12
 
-fn logbook_of(older_count: Count, marks: [(Early, Standing)]) -> Logbook {
+fn logbook_of(older_count: Count, marks: [(Early, Standing?)]) -> Logbook {
   var logbook = Logbook { older_count, standings: Map() }
-  for (number, standing) in marks { logbook.standings[number] = standing }
+  for (number, mark) in marks {
+    match mark {
+      some(standing) => logbook.standings[number] = standing
+      none => _ = logbook.standings.swap_remove(number)
+    }
+  }
+
   logbook
 }
 
 // The first 14 surveys, each written out.
-fn written_out(older_count: Count, marks: [(Early, Standing)]) -> List<Standing> {
+fn written_out(older_count: Count, marks: [(Early, Standing?)]) -> List<Standing?> {
   List.filled_by(14, index => {
-    own: Standing = marks.last_where(mark => mark.0 == index + 1)?.1 else :untouched
-    if own is :finished(_) or index >= older_count { own } else { :finished(none) }
+    own: Standing? = marks.last_where(mark => mark.0 == index + 1)?.1
+    if own is some(:finished(_)) or index >= older_count { own } else { :finished(none) }
   })
 }
 
-test "counting and moving on match a plain list" (older: Early, marks: List<(Early, Standing)>) {
+test "counting and moving on match a plain list" (older: Early, marks: List<(Early, Standing?)>) {
   (logbook, plain) = (logbook_of(older - 1, marks), written_out(older - 1, marks))
-  expect logbook.finished_count() == plain.count(standing => standing is :finished(_))
+  expect logbook.finished_count() == plain.count(standing => standing is some(:finished(_)))
   for start in 1..=13 {
-    ahead = plain[start - 1..].find_where(standing => standing is not :finished(_))
+    ahead = plain[start - 1..].find_where(standing => standing is not some(:finished(_)))
     expect ahead == logbook.unfinished_from(start) - start
   }
 }
@@ -36,15 +42,13 @@ test "moving on goes round after the last number, and to no. 1 if all are finish
   expect logbook.unfinished_from(7) == 1 and logbook.finished_count() == 1_000_000_000
 }
 
-test "the lines match a plain list" (older: Early, marks: List<(Early, Standing)>) {
+test "the lines match a plain list" (older: Early, marks: List<(Early, Standing?)>) {
   plain = written_out(older - 1, marks)
   var expected = List<Line>()
-  for index, standing in plain {
+  for index, mark in plain {
+    standing = mark else continue
     is_plain = standing == :finished(none)
-    if standing == :untouched or (is_plain and index > 0 and plain[index - 1] == standing) {
-      continue
-    }
-
+    if is_plain and index > 0 and plain[index - 1] == standing { continue }
     run = if is_plain { plain[index..].find_where(other => other != standing) else 0 } else { 1 }
     expected.push(Line { first: index + 1, last: index + run, standing })
   }

@@ -106,7 +106,7 @@ pub fn Record.remove(edit self, seen: Record) -> Bool {
   claim result
     == (not old @is_finished and old @entries == seen.entries and old @removals == seen.removals)
   claim if result {
-    @entries.is_empty() and @standing() == :untouched and @removals != old @removals
+    @entries.is_empty() and @standing() is none and @removals != old @removals
   } else {
     identical(self, old self)
   }
@@ -134,15 +134,16 @@ pub fn Record.count_hint(edit self) -> Bool {
   true
 }
 
-// A removed survey stands as `untouched`.
+// What a survey's line in the logbook says.
 // `finished` has no count if there may have been hints that weren't counted.
-pub type Standing = untouched | in_progress | finished(hints: Size?)
+pub type Standing = in_progress | finished(hints: Size?)
 
-pub fn Record.standing(self) -> Standing {
-  claim (result is :finished(_)) == @is_finished
-  claim (result == :untouched)
+// This is none for a survey that has no line, because it's untouched or has been removed.
+pub fn Record.standing(self) -> Standing? {
+  claim (result is some(:finished(_))) == @is_finished
+  claim (result is none)
     == (not @is_finished and @entries.is_empty() and (@hints == 0 or @is_removed))
-  claim if result is :finished(hints) {
+  claim if result is some(:finished(hints)) {
     if @is_uncounted { hints is none } else { hints == @hints }
   }
 
@@ -150,10 +151,10 @@ pub fn Record.standing(self) -> Standing {
     return :finished(if @is_uncounted { none } else { @hints })
   }
 
-  if @entries.is_empty() and (@hints == 0 or @is_removed) { :untouched } else { :in_progress }
+  if @entries.is_empty() and (@hints == 0 or @is_removed) { none } else { :in_progress }
 }
 
-spec fn once_finished(record: Record) -> Standing {
+spec fn once_finished(record: Record) -> Standing? {
   var finished = copy record
   _ = finished.write(record, Map(), true)
   finished.standing()
@@ -181,7 +182,7 @@ pub proof fn removal_lasts(
 
   spec reread = Record(number, older, once_removed(record), hints)
   claim reread.entries.is_empty() and reread.hints >= record.hints
-  claim reread.standing() == if hints <= record.hints { :untouched } else { :in_progress }
+  claim reread.standing() == if hints <= record.hints { none } else { :in_progress }
   claim not takes_move(reread, record, entries)
   claim if record.hints > 0 or record.is_uncounted { once_finished(reread) != :finished(0) }
 }

@@ -16,7 +16,7 @@ test "any record is read back as it was saved" (record: Record) {
 
 test "hints outlast starting over, and stop counting at the finish" {
   var record = Record(7, Progress {}, none, 0)
-  expect record.standing() == :untouched
+  expect record.standing() is none
   expect record.count_hint() and record.standing() == :in_progress
   expect record.write(seen(Map()), inked(3), false) and record.count_hint()
   expect record.write(seen(inked(3)), Map(), false) and record.standing() == :in_progress
@@ -33,10 +33,10 @@ test "a move that began from other work is dropped" {
 test "an older save's surveys have no count, unless they were left blank" {
   older = Progress { number: 5, entries: inked(3) }
   expect Record(4, older, none, 0).standing() == :finished(none)
-  expect Record(6, older, none, 0).standing() == :untouched
+  expect Record(6, older, none, 0).standing() is none
 
   var begun = Record(5, older, none, 0)
-  expect begun.write(seen(inked(3)), Map(), false) and begun.standing() == :untouched
+  expect begun.write(seen(inked(3)), Map(), false) and begun.standing() is none
   expect begun.write(seen(Map()), inked(3), true) and begun.standing() == :finished(none)
 
   var blank = Record(5, Progress { number: 5 }, none, 0)
@@ -46,7 +46,7 @@ test "an older save's surveys have no count, unless they were left blank" {
 test "a removed survey keeps its hints, and is unlisted until its next entry or hint" {
   var record = Record(7, Progress {}, seen(inked(3)), 2)
   expect record.remove(seen(inked(3))) and record.entries.is_empty()
-  expect Record(7, Progress {}, record, 2).standing() == :untouched
+  expect Record(7, Progress {}, record, 2).standing() is none
   expect Record(7, Progress {}, record, 3).standing() == :in_progress
   expect record.write(copy record, inked(2), false) and record.standing() == :in_progress
   expect record.write(copy record, Map(), false) and record.standing() == :in_progress

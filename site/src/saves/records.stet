@@ -39,7 +39,7 @@ pub fn read_logbook(reach: Reach) -> Logbook {
 
   var standings = Map<Number, Standing>()
   for number in numbers {
-    standings[number] = read_record(Place { reach, number }).standing()
+    standings[number] = read_record(Place { reach, number }).standing() else continue
   }
 
   Logbook { older_count: progress.finished_count(), standings }
